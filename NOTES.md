@@ -1,0 +1,21 @@
+# Notes
+
+## Open questions
+- **Should Backspace remove a seam while letters are typed?** SPEC.md gives it one job, but a
+  programmer who mistypes will press it to mend the typo. So it deletes a typed letter if there is
+  one, and otherwise removes the last seam.
+- **Is one seam's corner also a corner of another seam that ends there?** SPEC.md marks corners seam
+  by seam, so only a seam's own marks count, and the tool doesn't guess corners from angles.
+- **Which way does a seam run when the corners don't decide?** It starts at the end nearer to the
+  last seam's stop. On a tie, and for the first seam, it runs as drawn.
+- **What does the robot's controller read?** SPEC.md names no format, so the finished order is
+  printed as plain text.
+
+## Rules that must always hold
+1. No seam is welded twice.
+2. A seam is run backwards only by reversing its points, so its length is unchanged.
+3. The arc never stops on a marked corner while the seam's other end isn't one.
+4. A seam is flagged for a run-off tab exactly when both its ends are corners, so no crater lands on
+   a corner without warning.
+5. The travel total equals the sum of the gaps between each seam's stop and the next seam's start.
+6. Adding or removing the last seam leaves the seams before it as they were.
