@@ -19,3 +19,10 @@
    a corner without warning.
 5. The travel total equals the sum of the gaps between each seam's stop and the next seam's start.
 6. Adding or removing the last seam leaves the seams before it as they were.
+
+## Other rules
+- A drawing is UTF-8 text with at least one seam, and a seam has at least two different points.
+- Names have to differ by more than case or spacing, and can't have control characters.
+- A coordinate is between -1,000,000 and 1,000,000 mm, so that no distance overflows.
+- A place that's marked once in a seam is a corner wherever that seam passes it. So a closed seam
+  that's marked at one end has a corner at both.

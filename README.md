@@ -1,0 +1,15 @@
+# Seam Order Picker
+A full-screen tool for choosing the order in which a welding robot lays a part's seams.
+
+    stet build
+    tmp/main examples/bracket.seams
+
+## The drawing
+    # A comment takes a whole line.
+    seam web-front
+      20 60 0 corner
+      220 60 0
+
+`seam NAME` begins a seam, and each line after it is a point, as `X Y Z` in millimeters, with
+`corner` after it if it's a corner. A flat drawing can leave out every Z. A drawing with a mistake
+is refused, with the number of the line.

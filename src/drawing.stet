@@ -1,0 +1,93 @@
+// Reads a drawing's text. README.md describes the format.
+import unicode
+import ./geometry { Point, Vector }
+import ./seam { Seam }
+
+pub table Problem   | message: LogLine {
+  no_seams          | "the drawing has no seams"
+  no_name           | "the seam has no name"
+  unprintable_name  | "the name has a control character"
+  repeated_name     | "an earlier seam has this name"
+  too_short         | "a seam needs at least two different points"
+  point_before_seam | "expected `seam NAME` before any points"
+  bad_point         | "expected `seam NAME`, or a point as `X Y [Z] [corner]`"
+  too_far           | "a coordinate is beyond 1,000,000 mm"
+  mixed_dimensions  | "either every point has a Z or none does"
+}
+
+pub data Mistake { line_number: Int, problem: Problem }
+
+// A seam whose points are still being read.
+type Draft { line_number: Int, name: Text, points: List<Point> = [], corners: List<Point> = [] }
+
+type Reader {
+  seams: List<Seam> = [],
+  name_keys: Set<Text> = Set(),
+  draft: Draft? = none,
+  has_z: Bool? = none,
+}
+
+pub fn parse(text: Str) -> List<Seam> {
+  var reader = Reader {}
+  for index, line in text.lines() {
+    line_number = index + 1
+    words = line.words().list()
+    first = words.first() else continue
+    if first.starts_with("#") { continue }
+
+    if first == "seam" {
+      reader.end_seam()
+      name = words[1..].join(" ")
+      reader.begin_seam(name, line_number) catch problem { fail Mistake { line_number, problem } }
+    } else {
+      reader.add_point(words) catch problem { fail Mistake { line_number, problem } }
+    }
+  }
+
+  reader.end_seam()
+  if reader.seams.is_empty() { fail Mistake { line_number: 1, problem: :no_seams } }
+  reader.seams
+}
+
+fn Reader.begin_seam(edit self, name: Str, line_number: Int) {
+  key = unicode.name_key(name)
+  if key.is_empty() { fail Problem.no_name }
+  if name.chars.any(char => char.is_unsafe_to_print()) { fail Problem.unprintable_name }
+  if not @name_keys.add(key) { fail Problem.repeated_name }
+  @draft = Draft { line_number, name }
+}
+
+fn Reader.add_point(edit self, words: [Str]) {
+  is_corner = words.last() == "corner"
+  coordinates = if is_corner { words[..words.size - 1] } else { words }
+  point = parse_point(coordinates)
+  edit draft = @draft else fail Problem.point_before_seam
+
+  // Otherwise a point that had lost one of its three numbers would pass for a flat one.
+  has_z = coordinates.size == 3
+  if @has_z == some(not has_z) { fail Problem.mixed_dimensions }
+  @has_z = has_z
+
+  draft.points.push(point)
+  if is_corner { draft.corners.push(point) }
+}
+
+fn Reader.end_seam(edit self) {
+  Draft { line_number, name, points, corners } = @draft.take() else return
+  if points.size < 2 or points.all(point => point == points[0]) {
+    fail Mistake { line_number, problem: :too_short }
+  }
+
+  @seams.push(Seam { name, points, corners })
+}
+
+fn parse_point(words: [Str]) -> Point {
+  numbers = words.map(word => word.to_float() else fail Problem.bad_point)
+  place = match numbers {
+    [x, y] => Vector { x, y, z: 0.0 }
+    [x, y, z] => Vector { x, y, z }
+    else => fail Problem.bad_point
+  }
+
+  Point.of(place) else fail Problem.too_far
+}

@@ -1,0 +1,54 @@
+fn at(x: F64, y: F64, z: F64 = 0.0) -> Point { Vector { x, y, z } }
+
+fn mistake_in(text: Str) -> (Int, Problem)? {
+  _ = parse(text) catch mistake { return (mistake.line_number, mistake.problem) }
+  none
+}
+
+test "seams are read with their points and corners" {
+  seams = parse("# A bracket\nseam web\n  0 0 5 corner\n  1.5 -2 5\n\nseam lug\n3 3 3\n4 4 4")
+  expect seams == [
+    Seam { name: "web", points: [at(0, 0, 5), at(1.5, -2, 5)], corners: [at(0, 0, 5)] },
+    Seam { name: "lug", points: [at(3, 3, 3), at(4, 4, 4)], corners: [] },
+  ]
+}
+
+test "a flat drawing can leave out Z" {
+  expect parse("seam web\n0 0\n1 2 corner")[0].points == [at(0, 0), at(1, 2)]
+}
+
+test "a file from Windows is read, and a name can have spaces or a #" {
+  expect parse("\u{feff}seam\trib  #2 \r\n0\t0\r\n1\t2 corner\r\n")[0].name == "rib #2"
+}
+
+test "a bad name is refused" {
+  expect mistake_in("seam\n0 0\n1 1") == (1, :no_name)
+  expect mistake_in("seam a\x1b[2J\n0 0\n1 1") == (1, :unprintable_name)
+  expect mistake_in("seam web\n0 0\n1 1\nseam WEB\n2 2\n3 3") == (4, :repeated_name)
+}
+
+test "a seam that goes nowhere is refused at its name" {
+  points = each("", "1 1\n", "1 1\n1 1 corner\n")
+  expect mistake_in("\nseam a\n{points}") == (2, :too_short)
+  expect mistake_in("\nseam a\n{points}seam b\n0 0\n1 1") == (2, :too_short)
+}
+
+test "a line that isn't a point is refused" {
+  line =
+    each("1", "1 2 3 4", "1 2 corne", "corner", "corner 1 2", "1,5 2", "nan 0", "inf 0", "1e999 0")
+  expect mistake_in("seam a\n0 0\n{line}") == (3, :bad_point)
+}
+
+test "a point has to be in a seam, in range and like the others" {
+  expect mistake_in("0 0") == (1, :point_before_seam)
+  expect mistake_in("seam a\n-1000000 1000000\n1 1") is none
+  expect mistake_in("seam a\n0 0 0\n0 0 -1000000.1") == (3, :too_far)
+  expect mistake_in("seam a\n0 0 0\n1 1 1\nseam b\n2 2") == (5, :mixed_dimensions)
+}
+
+test "an empty drawing is refused" { expect mistake_in(each("", "# Later\n")) == (1, :no_seams) }
+
+test "any text is either read or refused" (text: Text) {
+  _ = mistake_in(text)
+  _ = mistake_in("seam a\n0 0\n{text}")
+}

@@ -1,0 +1,46 @@
+// seam-order DRAWING
+//
+// Lets a welding cell's programmer put a drawing's seams in order.
+import cli
+import io
+import screen_io { ScreenIo }
+import terminal
+import extra/term_ui as ui
+import ./drawing
+import ./seam { Seam }
+import ./view
+
+// Picks the order in which a robot welds the seams in DRAWING.
+data Options { drawing: cli.File }
+
+Options is cli.Cli { drawing as "DRAWING" }
+
+// How long the program has to finish after a signal such as SIGTERM.
+const time_to_stop = 5s
+
+fn run_on_screen(seams: [Seam]) -> ui.Ending {
+  (ending, received) = terminal.full_screen(time_to_stop, screen => with ScreenIo = screen.io() {
+    ui.run_without_undo((edit provider) => with ui.View = edit provider { view.show(seams) })
+  })
+
+  // This takes effect when main returns.
+  if received is some(signal) { Signals.exit_with_signal(signal) }
+  ending
+}
+
+fn main() -> u8 {
+  options = cli.read<Options>("seam-order") catch e { return cli.report(e) }
+  text = io.read_text(options.drawing.path()) catch e { return io.report(1, "seam-order: {e}") }
+  seams = drawing.parse(text) catch mistake {
+    return io.report(1, "seam-order: line {mistake.line_number}: {mistake.problem.message}")
+  }
+
+  ending = run_on_screen(seams) catch e {
+    return io.report(1, "seam-order: can't use the terminal: {e}")
+  }
+
+  match ending {
+    :quit => 0
+    :interrupted => 130  // as a shell reports Ctrl-C
+  }
+}

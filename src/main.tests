@@ -1,0 +1,57 @@
+// These tests run the real main on a fake terminal. `run_as_written` is there because the program
+// would rightly keep running if the key or the signal that ends it were lost.
+import sockets { FakeSignals }
+import system { FakeDisk, FakeEnv, FakeLog, FakeStdin, FakeStdout }
+import unix { FakeTerminal }
+
+const part = "seam web\n0 0\n100 0 corner\nseam lug\n30 40 corner\n30 90 corner\n"
+
+fn disk_with_part() -> FakeDisk {
+  var disk = FakeDisk.new()
+  disk.files["part.seams"] = copy part.bytes
+  disk
+}
+
+with Env = FakeEnv { vars: Map(), arguments: ["part.seams"] },
+  Fs, Disk = disk_with_part(),
+  Log = FakeLog.new(),
+  Signals = FakeSignals.new(),
+  Stdin = FakeStdin { input: [], stays_open: true },
+  Stdout, Console = FakeStdout.new(),
+  Terminal = FakeTerminal.new()
+
+test "the seams are shown until Ctrl-D, and the terminal is put back" {
+  run_as_written()
+  Stdin.after(1s, "\x04")
+  expect main() == 0 and Terminal.mode is :normal
+  expect Stdout.out.contains("web") and Stdout.out.contains("lug")
+}
+
+test "Ctrl-C isn't a success" {
+  run_as_written()
+  Stdin.after(1s, "\x03")
+  expect main() == 130
+}
+
+test "the terminal is put back after SIGTERM" {
+  run_as_written()
+  Signals.after(1s, :term)
+  _ = main()
+  expect Terminal.mode is :normal and Signals.exit_signal == :term
+}
+
+test "a mistake in the drawing is reported with its line" {
+  run_as_written()
+  Fs.files["part.seams"] = copy "seam web\n0 0\n1 1\nseam web\n".bytes
+  expect main() == 1 and Log.lines == ["seam-order: line 4: an earlier seam has this name"]
+}
+
+test "it says so if the drawing is missing" {
+  _ = Fs.files.swap_remove("part.seams")
+  expect main() == 1 and Log.lines.any(line => line.contains("no such file"))
+}
+
+test "it says so if there's no terminal" {
+  Terminal.attached = false
+  expect main() == 1 and Log.lines.any(line => line.contains("can't use the terminal"))
+}
