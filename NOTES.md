@@ -26,3 +26,5 @@
 - A coordinate is between -1,000,000 and 1,000,000 mm, so that no distance overflows.
 - A place that's marked once in a seam is a corner wherever that seam passes it. So a closed seam
   that's marked at one end has a corner at both.
+- Each leg of a seam, and each gap, is a straight line that's rounded to 0.001 mm before it's added
+  up. So the figures on the screen add up exactly.

@@ -78,7 +78,7 @@ fn Reader.end_seam(edit self) {
     fail Mistake { line_number, problem: :too_short }
   }
 
-  @seams.push(Seam { name, points, corners })
+  @seams.push(Seam(name, points, corners))
 }
 
 fn parse_point(words: [Str]) -> Point {

@@ -1,4 +1,4 @@
-fn at(x: F64, y: F64, z: F64 = 0.0) -> Point { Vector { x, y, z } }
+import ./fixtures { at }
 
 fn mistake_in(text: Str) -> (Int, Problem)? {
   _ = parse(text) catch mistake { return (mistake.line_number, mistake.problem) }
@@ -8,8 +8,8 @@ fn mistake_in(text: Str) -> (Int, Problem)? {
 test "seams are read with their points and corners" {
   seams = parse("# A bracket\nseam web\n  0 0 5 corner\n  1.5 -2 5\n\nseam lug\n3 3 3\n4 4 4")
   expect seams == [
-    Seam { name: "web", points: [at(0, 0, 5), at(1.5, -2, 5)], corners: [at(0, 0, 5)] },
-    Seam { name: "lug", points: [at(3, 3, 3), at(4, 4, 4)], corners: [] },
+    Seam("web", [at(0, 0, 5), at(1.5, -2, 5)], [at(0, 0, 5)]),
+    Seam("lug", [at(3, 3, 3), at(4, 4, 4)], []),
   ]
 }
 

@@ -1,4 +1,4 @@
-// Places on the part, in millimeters.
+// Places on the part and the distances between them, in millimeters.
 
 pub data Vector { x: F64, y: F64, z: F64 }
 pub Vector is vector
@@ -10,3 +10,65 @@ pub type Point = Vector
   where it.x.abs() <= max_coordinate
     and it.y.abs() <= max_coordinate
     and it.z.abs() <= max_coordinate
+
+// Distances are rounded to a micrometer as they're measured. Sums of them are then exact, and don't
+// depend on the order of adding, as sums of floats would.
+pub type Millimeters = Decimal(3)
+
+pub fn distance(a: Point, b: Point) -> Millimeters {
+  claim result >= 0
+
+  // This is the diagonal of the box around the two points, so its floats are the same whichever
+  // point comes first.
+  high = Vector { x: max(a.x, b.x), y: max(a.y, b.y), z: max(a.z, b.z) }
+  low = Vector { x: min(a.x, b.x), y: min(a.y, b.y), z: min(a.z, b.z) }
+  micrometers = ((high - low).norm() * 1000.0).round()
+  Millimeters.units(micrometers.to_int() else panic("points are at most a few kilometers apart"))
+}
+
+fn Vector.norm(self) -> F64 { (@x * @x + @y * @y + @z * @z).sqrt() }
+
+pub fn chain_length(points: [Point]) -> Millimeters {
+  claim result.units == micrometers_along(points)
+
+  var length: Millimeters = 0
+  for i, point in points {
+    invariant length.units == micrometers_along(points[..i])
+
+    if i > 0 { length += distance(points[i - 1], point) }
+  }
+
+  length
+}
+
+pub spec fn micrometers_along(points: [Point]) -> Int {
+  if points.size < 2 { return 0 }
+  last = points.size - 1
+  micrometers_along(points[..last]) + distance(points[last - 1], points[last]).units
+}
+
+proof fn distance_is_symmetric(a: Point, b: Point) { claim distance(a, b) == distance(b, a) }
+
+proof fn first_leg_splits_off(points: [Point]) {
+  require points.size >= 2
+
+  claim micrometers_along(points)
+    == distance(points[0], points[1]).units + micrometers_along(points[1..])
+
+  if points.size > 2 {
+    first_leg_splits_off(points[..points.size - 1])
+    prove identical(points[..points.size - 1][1..], points[1..][..points.size - 2])
+  }
+}
+
+pub proof fn reversing_keeps_length(points: [Point]) {
+  claim micrometers_along(points.reversed()) == micrometers_along(points)
+
+  if points.size >= 2 {
+    last = points.size - 1
+    reversing_keeps_length(points[..last])
+    first_leg_splits_off(points.reversed())
+    prove identical(points.reversed()[1..], points[..last].reversed())
+    distance_is_symmetric(points[last], points[last - 1])
+  }
+}

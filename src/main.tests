@@ -24,7 +24,7 @@ test "the seams are shown until Ctrl-D, and the terminal is put back" {
   run_as_written()
   Stdin.after(1s, "\x04")
   expect main() == 0 and Terminal.mode is :normal
-  expect Stdout.out.contains("web") and Stdout.out.contains("lug")
+  expect Stdout.out.contains("web  100.000 mm") and Stdout.out.contains("lug  50.000 mm")
 }
 
 test "Ctrl-C isn't a success" {

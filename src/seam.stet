@@ -1,8 +1,19 @@
 // A seam as it's drawn.
-import ./geometry { Point }
+import ./geometry { Millimeters, Point, chain_length, micrometers_along }
 
 pub type Chain = List<Point> where it.size >= 2
 
-// Corners are places rather than positions in the chain. So a closed seam that's marked at one end
-// has a corner at both, and reversing the points can't move a corner.
-pub data Seam { name: Text, points: Chain, corners: List<Point> }
+pub type Seam {
+  pub readonly name: Text,
+  pub readonly points: Chain,
+  // Corners are places rather than positions in the chain. So a closed seam that's marked at one
+  // end has a corner at both, and reversing the points can't move a corner.
+  pub readonly corners: List<Point>,
+  pub readonly length: Millimeters,
+}
+  claim @length.units == micrometers_along(@points)
+
+pub fn Seam.new(take name: Text, take points: Chain, take corners: List<Point>) -> Seam {
+  length = chain_length(points)
+  Seam { name, points, corners, length }
+}
