@@ -17,3 +17,9 @@ pub fn Seam.new(take name: Text, take points: Chain, take corners: List<Point>) 
   length = chain_length(points)
   Seam { name, points, corners, length }
 }
+
+pub fn Seam.first(self) -> Point { @points[0] }
+
+pub fn Seam.last(self) -> Point { @points[@points.size - 1] }
+
+pub fn Seam.has_corner_at(self, place: Point) -> Bool { @corners.has(place) }

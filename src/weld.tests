@@ -1,0 +1,36 @@
+import ./fixtures { at, seam_of }
+
+test "the arc starts on the only corner, wherever the torch is" {
+  torch: Point? = each(none, at(0, 0), at(9, 5))
+  for points in ["0 0 corner, 9 0, 9 5", "9 5, 9 0, 0 0 corner"] {
+    weld = Weld(seam_of("web", points), torch)
+    expect weld.path() == [at(0, 0), at(9, 0), at(9, 5)] and not weld.needs_run_off_tab()
+  }
+}
+
+test "a seam with a corner at each end needs a tab, and starts at the nearer one" {
+  seam = seam_of("lug", "0 0 corner, 9 0 corner")
+  expect Weld(seam, none).needs_run_off_tab()
+  expect Weld(seam, at(8, 0)).needs_run_off_tab() and Weld(seam, at(8, 0)).start() == at(9, 0)
+}
+
+test "a corner in the middle doesn't decide the direction" {
+  seam = seam_of("gusset", "0 0, 5 5 corner, 10 0")
+  expect not Weld(seam, at(4, 0)).is_reversed and Weld(seam, at(6, 0)).is_reversed
+  expect not Weld(seam, none).needs_run_off_tab()
+}
+
+test "the first seam, or a tie, runs as drawn" {
+  seam = seam_of("web", "10 0, 0 0")
+  expect not Weld(seam, none).is_reversed and not Weld(seam, at(5, 7)).is_reversed
+}
+
+test "a closed seam needs a tab even if only one of its ends is marked" {
+  points = each("0 0 corner, 9 0, 9 9, 0 0", "0 0, 9 0, 9 9, -0 0.0 corner")
+  expect Weld(seam_of("boss", points), none).needs_run_off_tab()
+}
+
+test "a seam doesn't stop where it has already turned a corner" {
+  weld = Weld(seam_of("loop", "0 0, 5 0 corner, 9 0, 9 9, 5 0"), none)
+  expect weld.stop() == at(0, 0) and not weld.needs_run_off_tab()
+}
