@@ -28,6 +28,11 @@ pub fn distance(a: Point, b: Point) -> Millimeters {
 
 fn Vector.norm(self) -> F64 { (@x * @x + @y * @y + @z * @z).sqrt() }
 
+// A move of the torch with the arc off.
+pub data Gap { offset: Vector, length: Millimeters }
+
+pub fn gap(from: Point, to: Point) -> Gap { Gap { offset: to - from, length: distance(from, to) } }
+
 pub fn chain_length(points: [Point]) -> Millimeters {
   claim result.units == micrometers_along(points)
 
