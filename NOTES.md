@@ -28,3 +28,5 @@
   that's marked at one end has a corner at both.
 - Each leg of a seam, and each gap, is a straight line that's rounded to 0.001 mm before it's added
   up. So the figures on the screen add up exactly.
+- Matching ignores case and accents, and a space separates words that can match in any order. A name
+  that's typed in full comes first. With nothing typed, the seams are in the drawing's order.

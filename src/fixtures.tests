@@ -13,3 +13,9 @@ pub fn seam_of(name: Str, points: Str) -> Frozen<Seam> {
 
   Frozen.of(seams[0])
 }
+
+const bracket_text: Str = embed "../examples/bracket.seams"
+
+pub fn bracket() -> List<Seam> {
+  drawing.parse(bracket_text) catch mistake { panic("the example has a mistake: {mistake}") }
+}

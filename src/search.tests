@@ -1,0 +1,30 @@
+fn ranked(names: List<Text>, typed: Str) -> List<Text> {
+  Index(names).rank(typed).map(position => names[position])
+}
+
+test "a name matches if it has the letters in order, and word starts rank higher" {
+  expect ranked(["angle", "lug", "gusset-left"], "gl").first() == "gusset-left"
+  expect ranked(["angle", "lug", "gusset-left"], "lg") == ["lug"]
+  expect ranked(["angle", "lug"], "z").is_empty()
+}
+
+test "with nothing typed, the names are in the drawing's order" {
+  expect ranked(["web-front", "lug", "boss"], each("", " ")) == ["web-front", "lug", "boss"]
+}
+
+test "case doesn't matter" {
+  expect ranked(["lug", "Web"], each("web", "WEB", "wEb")) == ["Web"]
+}
+
+test "a name that's typed in full comes first" {
+  names: List<Text> = [
+    "rib 1 2", "rib 2 1", "rib 10", "rib 1", "a-b", "ab", "cote", "Côté", "İç", "ΟΔΟΣ", "οδοσ2",
+    "Straße",
+  ]
+  for name in names { expect ranked(names, name).first() == name }
+}
+
+test "the offsets are those of the letters that matched" {
+  expect matched_offsets("gusset-left", "GL") == [0, 7]
+  expect matched_offsets("côté", "te") == [3, 4]
+}
