@@ -7,7 +7,7 @@ import screen_io { ScreenIo }
 import terminal
 import extra/term_ui as ui
 import ./drawing
-import ./seam { Seam }
+import ./picker { Picker }
 import ./view
 
 // Picks the order in which a robot welds the seams in DRAWING.
@@ -18,9 +18,11 @@ Options is cli.Cli { drawing as "DRAWING" }
 // How long the program has to finish after a signal such as SIGTERM.
 const time_to_stop = 5s
 
-fn run_on_screen(seams: [Seam]) -> ui.Ending {
+fn run_on_screen(edit picker: Picker) -> ui.Ending {
   (ending, received) = terminal.full_screen(time_to_stop, screen => with ScreenIo = screen.io() {
-    ui.run_without_undo((edit provider) => with ui.View = edit provider { view.show(seams) })
+    ui.run(edit picker, (edit draft, edit provider) => with ui.View = edit provider {
+      view.show(edit draft)
+    })
   })
 
   // This takes effect when main returns.
@@ -35,7 +37,8 @@ fn main() -> u8 {
     return io.report(1, "seam-order: line {mistake.line_number}: {mistake.problem.message}")
   }
 
-  ending = run_on_screen(seams) catch e {
+  var picker = Picker(seams)
+  ending = run_on_screen(edit picker) catch e {
     return io.report(1, "seam-order: can't use the terminal: {e}")
   }
 

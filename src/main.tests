@@ -20,11 +20,12 @@ with Env = FakeEnv { vars: Map(), arguments: ["part.seams"] },
   Stdout, Console = FakeStdout.new(),
   Terminal = FakeTerminal.new()
 
-test "the seams are shown until Ctrl-D, and the terminal is put back" {
+test "seams are picked until Ctrl-D, and the terminal is put back" {
   run_as_written()
-  Stdin.after(1s, "\x04")
+  Stdin.after(1s, "w\rl\r")
+  Stdin.after(2s, "\x04")
   expect main() == 0 and Terminal.mode is :normal
-  expect Stdout.out.contains("web  100.000 mm") and Stdout.out.contains("lug  50.000 mm")
+  expect Stdout.out.contains("100.000 mm long") and Stdout.out.contains("Total travel 50.000 mm")
 }
 
 test "Ctrl-C isn't a success" {

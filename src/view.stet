@@ -1,16 +1,107 @@
 // What the screen shows, and what each key does.
 import extra/term_ui as ui
-import ./seam { Seam }
+import extra/tui { Style, StyledRange }
+import ./picker { Picker }
+import ./search
+import ./wording
 
-pub fn show(seams: [Seam]) {
-  ui.panel(
-    "Seams",
-    () => ui.scroll_list(
-      "seams",
-      seams.size,
-      row => ui.label("{seams[row].name}  {seams[row].length} mm"),
-    ),
+const lit = Style { color: :yellow, bold: true, underline: true }
+const muted = Style { dim: true }
+const warning = Style { color: :red, bold: true }
+
+pub fn show(edit picker: Picker) {
+  ui.intercept_keys(event => handle_key(edit picker, event))
+  ui.row(() => {
+    ui.panel("Seams: {picker.seams_left()} left", width: :percent(36), padding: (1, 0), () => {
+      search_box(edit picker)
+      ui.separator()
+      match_list(edit picker)
+    })
+
+    ui.panel("Order", width: :fill, padding: (1, 0), () => {
+      ui.scroll_list(
+        "order",
+        picker.order.welds.size,
+        follows_end: true,
+        takes_focus: false,
+        row => { order_item(picker, row) },
+      )
+
+      ui.separator()
+      ui.label("Total travel {picker.order.travel()} mm", style: Style { bold: true })
+    })
+  })
+
+  help_line(picker)
+}
+
+// Takes the keys that the search box would otherwise get. Returns false for the rest.
+fn handle_key(edit picker: Picker, event: tui.Event) -> Bool {
+  match event {
+    // Some terminals send Backspace as Ctrl-H.
+    :key(:backspace, :plain) | :key(:char('h'), :ctrl) if picker.typed.is_empty() =>
+      picker.remove_last()
+    :key(:enter, :plain) => picker.append_selected()
+    :key(:escape, :plain) => picker.search("")
+    :key(:char('d'), :ctrl) => ui.quit()
+    else => return false
+  }
+
+  true
+}
+
+fn search_box(edit picker: Picker) {
+  var typed = copy picker.typed
+  _ = ui.text_input("search", edit typed, placeholder: "Type part of a name")
+  if typed != picker.typed { picker.search(typed) }
+}
+
+fn match_list(edit picker: Picker) {
+  if picker.matches.is_empty() {
+    ui.text(
+      if picker.seams_left() == 0 {
+        "Every seam is in the order."
+      } else {
+        "No seam that's left matches."
+      },
+      style: muted,
+    )
+  }
+
+  picker.selected = ui.list(
+    "matches",
+    picker.matches.size,
+    picker.selected,
+    takes_focus: false,
+    row => {
+      seam = picker.match_at(row) else panic("the list has a row for each match")
+      ui.styled_text(lit_name(seam.name, picker.typed))
+    },
   )
-  if ui.is_pressed(:char('d'), mods: :ctrl, help: "finish") { ui.quit() }
-  ui.key_help()
+}
+
+fn lit_name(name: Str, typed: Str) -> List<tui.Run> {
+  // A character takes the style of its first byte.
+  ranges = search.matched_offsets(name, typed)
+    .map(start => StyledRange { start, end: start + 1, style: lit })
+  tui.styled_runs(name, ranges)
+}
+
+fn order_item(picker: Picker, row: Size) {
+  weld = picker.order.welds[row]
+  if picker.order.gap_before(row) is some(gap) {
+    ui.text(wording.travel(gap), style: Style { color: :cyan })
+  }
+
+  ui.text("{row + 1}. {weld.seam.name}", style: Style { bold: true })
+  ui.column(padding: (3, 0), () => {
+    ui.text(wording.direction_and_length(weld))
+    ui.text("{wording.vector(weld.start())} → {wording.vector(weld.stop())}", style: muted)
+    if weld.needs_run_off_tab() { ui.text(wording.tab_flag, style: warning) }
+  })
+}
+
+fn help_line(picker: Picker) {
+  erases = if picker.typed.is_empty() { "remove last seam" } else { "delete letter" }
+  ui.text("Enter append  Backspace {erases}  Ctrl-D finish", style: muted)
 }

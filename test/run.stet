@@ -31,6 +31,10 @@ fn main() {
   terminal = Exec.stream(child, :input) else panic("it has no terminal")
   var screen = tui.Pane.new(80, 24, 0)
   wait_for(terminal, edit screen, "gusset-left")
+  terminal.add("wf\rwb\r".bytes)
+  wait_for(terminal, edit screen, "Total travel 10.000 mm")
+  terminal.add("\x7f".bytes)
+  wait_for(terminal, edit screen, "Total travel 0.000 mm")
   terminal.add("\x04".bytes)
 
   // Read to the end, since it can't end while the terminal's buffer is full.

@@ -1,0 +1,84 @@
+import ./fixtures { bracket }
+
+const backspace = "\x7f"
+const down = "\x1b[B"
+const escape = "\x1b"
+
+// Runs the view on the example drawing, with no terminal.
+type Screen { picker: Picker, session: ui.Session }
+
+fn Screen.new(size: (Int, Int) = (80, 24)) -> Screen {
+  Screen { picker: Picker(bracket()), session: ui.Session.new(size) }
+}
+
+fn Screen.press(edit self, keys: Str) -> tui.Frame {
+  @session.send_keys(keys)
+  @session.render((edit provider) => with ui.View = edit provider { show(edit @picker) })
+}
+
+fn order_after(keys: Str) -> List<Text> {
+  var screen = Screen()
+  _ = screen.press(keys)
+  screen.picker.order.welds.map(weld => weld.seam.name)
+}
+
+test "the screen shows the matches, the order, its travel and its tabs" {
+  var screen = Screen((80, 17))
+  expect screen.press("wf\rwb\rlug\rg").text() == """
+    ╭ Seams: 3 left ───────────╮╭ Order ───────────────────────────────────────────╮
+    │ g                        ││ 1. web-front                                     │
+    │ ──────────────────────── ││    as drawn, 200.000 mm long                     │
+    │ gusset-left              ││    (20, 60, 0) → (220, 60, 0)                    │
+    │ gusset-right             ││ travel 10.000 mm by (0, 10, 0)                   │
+    │                          ││ 2. web-back                                      │
+    │                          ││    reversed, 200.000 mm long                     │
+    │                          ││    (220, 70, 0) → (20, 70, 0)                    │
+    │                          ││ travel 144.309 mm by (80, -5, 120)               │
+    │                          ││ 3. lug                                           │
+    │                          ││    as drawn, 40.000 mm long                      │
+    │                          ││    (100, 65, 120) → (140, 65, 120)               │
+    │                          ││    needs a run-off tab                           │
+    │                          ││ ──────────────────────────────────────────────── │
+    │                          ││ Total travel 154.309 mm                          │
+    ╰──────────────────────────╯╰──────────────────────────────────────────────────╯
+    Enter append  Backspace delete letter  Ctrl-D finish
+    """
+}
+
+test "the letters that matched are lit" {
+  var screen = Screen()
+  runs = screen.press("gl").runs().flat_map(row => row)
+  lit_runs = runs.filter(run => run.style.color == lit.color)
+  expect lit_runs.map(run => run.text) == ["g", "l"]
+}
+
+test "Enter appends the best match, or the one that the arrows chose" {
+  expect order_after("lug\rgr\r") == ["lug", "gusset-right"]
+  expect order_after("gus{down}\r") == ["gusset-right"]
+  expect order_after("{down}{down}web\r") == ["web-back"]
+}
+
+test "Enter can't append a seam twice, or one that doesn't match" {
+  expect order_after("boss\rboss\r") == ["boss"]
+  expect order_after("zz\r").is_empty()
+  expect order_after("\r".repeat(9)).size == 6
+}
+
+test "Backspace removes the last seam, unless there's a letter to delete" {
+  key = each(backspace, "\x08")
+  expect order_after("lug\rboss\r{key}") == ["lug"]
+  expect order_after("lug\rbx{key}oss\r") == ["lug", "boss"]
+  expect order_after("lug\rb{key}") == ["lug"]
+  expect order_after("lug\r{key}{key}lug\r") == ["lug"]
+}
+
+test "Esc clears the letters" {
+  var screen = Screen()
+  expect screen.press("zz").text().contains("No seam that's left")
+  expect screen.press(escape).text().contains("web-front") and screen.picker.typed == ""
+}
+
+test "a screen of any size can be drawn" (columns: u8, rows: u8) {
+  var screen = Screen((Int(columns), Int(rows)))
+  _ = screen.press("wf\rlug\rg")
+}

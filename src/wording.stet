@@ -1,0 +1,24 @@
+// How welds and gaps are put into words.
+import ./geometry { Gap, Vector }
+import ./weld { Weld }
+
+pub const tab_flag: Str = "needs a run-off tab"
+
+pub fn direction_and_length(weld: Weld) -> Text {
+  direction = if weld.is_reversed { "reversed" } else { "as drawn" }
+  "{direction}, {weld.seam.length} mm long"
+}
+
+pub fn travel(gap: Gap) -> Text { "travel {gap.length} mm by {vector(gap.offset)}" }
+
+pub fn vector(value: Vector) -> Text {
+  "({rounded(value.x)}, {rounded(value.y)}, {rounded(value.z)})"
+}
+
+// Rounding hides the noise in a difference of floats, such as 0.3 - 0.1.
+fn rounded(number: F64) -> Text {
+  text = number.to_fixed(3).without_trailing_zeros()
+  if text == "-0" { "0" } else { text }
+}
+
+expect vector(Vector { x: 0.3 - 0.1, y: -0.0001, z: -100.0 }) == "(0.2, 0, -100)"
