@@ -22,4 +22,5 @@ is refused, with the number of the line.
 | Up, Down | Highlight another match |
 | Backspace | Delete a typed letter, or with none typed, remove the last seam in the order |
 | Esc | Clear the letters |
+| Page Up, Page Down | Scroll the order |
 | Ctrl-D | Finish |

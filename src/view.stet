@@ -1,6 +1,8 @@
 // What the screen shows, and what each key does.
 import extra/term_ui as ui
 import extra/tui { Style, StyledRange }
+import ./geometry { distance }
+import ./order { Order }
 import ./picker { Picker }
 import ./search
 import ./wording
@@ -8,6 +10,8 @@ import ./wording
 const lit = Style { color: :yellow, bold: true, underline: true }
 const muted = Style { dim: true }
 const warning = Style { color: :red, bold: true }
+
+const scroll_rows = 8
 
 pub fn show(edit picker: Picker) {
   ui.intercept_keys(event => handle_key(edit picker, event))
@@ -18,20 +22,10 @@ pub fn show(edit picker: Picker) {
       match_list(edit picker)
     })
 
-    ui.panel("Order", width: :fill, padding: (1, 0), () => {
-      ui.scroll_list(
-        "order",
-        picker.order.welds.size,
-        follows_end: true,
-        takes_focus: false,
-        row => { order_item(picker, row) },
-      )
-
-      ui.separator()
-      ui.label("Total travel {picker.order.travel()} mm", style: Style { bold: true })
-    })
+    ui.panel("Order", width: :fill, padding: (1, 0), () => order_list(picker.order))
   })
 
+  preview_line(picker)
   help_line(picker)
 }
 
@@ -43,6 +37,8 @@ fn handle_key(edit picker: Picker, event: tui.Event) -> Bool {
       picker.remove_last()
     :key(:enter, :plain) => picker.append_selected()
     :key(:escape, :plain) => picker.search("")
+    :key(:page_up, :plain) => ui.scroll_by("order", -scroll_rows)
+    :key(:page_down, :plain) => ui.scroll_by("order", scroll_rows)
     :key(:char('d'), :ctrl) => ui.quit()
     else => return false
   }
@@ -87,9 +83,26 @@ fn lit_name(name: Str, typed: Str) -> List<tui.Run> {
   tui.styled_runs(name, ranges)
 }
 
-fn order_item(picker: Picker, row: Size) {
-  weld = picker.order.welds[row]
-  if picker.order.gap_before(row) is some(gap) {
+fn order_list(order: Order) {
+  count = order.welds.size
+  ui.scroll_list(
+    "order",
+    count,
+    follows_end: true,
+    takes_focus: false,
+    row => order_item(order, row),
+  )
+
+  // The order changes at its end, so that has to be in view even if the list was scrolled up.
+  if ui.has_changed("count", "{count}") { ui.scroll_to("order", count) }
+
+  ui.separator()
+  ui.label("Total travel {order.travel()} mm", style: Style { bold: true })
+}
+
+fn order_item(order: Order, row: Size) {
+  weld = order.welds[row]
+  if order.gap_before(row) is some(gap) {
     ui.text(wording.travel(gap), style: Style { color: :cyan })
   }
 
@@ -101,7 +114,16 @@ fn order_item(picker: Picker, row: Size) {
   })
 }
 
+// Says what Enter would add, so that matches can be compared before one is chosen.
+fn preview_line(picker: Picker) {
+  weld = picker.preview() else return ui.label("")
+  var facts = "Next: {weld.seam.name}, {wording.direction(weld)}"
+  if weld.needs_run_off_tab() { facts.add(", {wording.tab_flag}") }
+  if picker.order.torch() is some(from) { facts.add(", travel {distance(from, weld.start())} mm") }
+  ui.text(facts)
+}
+
 fn help_line(picker: Picker) {
   erases = if picker.typed.is_empty() { "remove last seam" } else { "delete letter" }
-  ui.text("Enter append  Backspace {erases}  Ctrl-D finish", style: muted)
+  ui.text("Enter append  Backspace {erases}  PgUp/PgDn scroll  Ctrl-D finish", style: muted)
 }

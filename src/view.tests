@@ -3,6 +3,8 @@ import ./fixtures { bracket }
 const backspace = "\x7f"
 const down = "\x1b[B"
 const escape = "\x1b"
+const page_up = "\x1b[5~"
+const page_down = "\x1b[6~"
 
 // Runs the view on the example drawing, with no terminal.
 type Screen { picker: Picker, session: ui.Session }
@@ -23,7 +25,7 @@ fn order_after(keys: Str) -> List<Text> {
 }
 
 test "the screen shows the matches, the order, its travel and its tabs" {
-  var screen = Screen((80, 17))
+  var screen = Screen((80, 18))
   expect screen.press("wf\rwb\rlug\rg").text() == """
     ╭ Seams: 3 left ───────────╮╭ Order ───────────────────────────────────────────╮
     │ g                        ││ 1. web-front                                     │
@@ -41,7 +43,8 @@ test "the screen shows the matches, the order, its travel and its tabs" {
     │                          ││ ──────────────────────────────────────────────── │
     │                          ││ Total travel 154.309 mm                          │
     ╰──────────────────────────╯╰──────────────────────────────────────────────────╯
-    Enter append  Backspace delete letter  Ctrl-D finish
+    Next: gusset-left, reversed, travel 89.582 mm
+    Enter append  Backspace delete letter  PgUp/PgDn scroll  Ctrl-D finish
     """
 }
 
@@ -76,6 +79,22 @@ test "Esc clears the letters" {
   var screen = Screen()
   expect screen.press("zz").text().contains("No seam that's left")
   expect screen.press(escape).text().contains("web-front") and screen.picker.typed == ""
+}
+
+test "the preview follows the highlighted match" {
+  var screen = Screen()
+  expect screen.press("").text().contains("Next: web-front, as drawn\n")
+  expect screen.press(down).text().contains("Next: web-back, reversed\n")
+  expect screen.press("lug").text().contains("Next: lug, as drawn, needs a run-off tab\n")
+}
+
+test "a long order scrolls, and a change brings its end back into view" {
+  var screen = Screen((80, 12))
+  expect screen.press("\r".repeat(5)).text().contains("5. lug")
+  expect screen.press(page_up.repeat(2)).text().contains("1. web-front")
+  expect screen.press(page_down.repeat(2)).text().contains("5. lug")
+  expect screen.press(page_up.repeat(2) + "\r").text().contains("6. boss")
+  expect screen.press(page_up.repeat(3) + backspace).text().contains("5. lug")
 }
 
 test "a screen of any size can be drawn" (columns: u8, rows: u8) {

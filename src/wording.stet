@@ -4,10 +4,11 @@ import ./weld { Weld }
 
 pub const tab_flag: Str = "needs a run-off tab"
 
-pub fn direction_and_length(weld: Weld) -> Text {
-  direction = if weld.is_reversed { "reversed" } else { "as drawn" }
-  "{direction}, {weld.seam.length} mm long"
+pub fn direction(weld: Weld) -> Str {
+  if weld.is_reversed { "reversed" } else { "as drawn" }
 }
+
+pub fn direction_and_length(weld: Weld) -> Text { "{direction(weld)}, {weld.seam.length} mm long" }
 
 pub fn travel(gap: Gap) -> Text { "travel {gap.length} mm by {vector(gap.offset)}" }
 
