@@ -30,3 +30,8 @@
   up. So the figures on the screen add up exactly.
 - Matching ignores case and accents, and a space separates words that can match in any order. A name
   that's typed in full comes first. With nothing typed, the seams are in the drawing's order.
+- The drawing is never changed, and nothing is saved. Only Ctrl-D prints the order, so Ctrl-C or a
+  signal discards it.
+- An order that leaves seams out is still printed, with a warning on standard error, and exit code 0.
+- The exit code is 1 if the drawing, the terminal or the output can't be used, 2 for a wrong command
+  line, and 130 after Ctrl-C.

@@ -2,7 +2,7 @@
 A full-screen tool for choosing the order in which a welding robot lays a part's seams.
 
     stet build
-    tmp/main examples/bracket.seams
+    tmp/main examples/bracket.seams > order.txt
 
 ## The drawing
     # A comment takes a whole line.
@@ -23,4 +23,5 @@ is refused, with the number of the line.
 | Backspace | Delete a typed letter, or with none typed, remove the last seam in the order |
 | Esc | Clear the letters |
 | Page Up, Page Down | Scroll the order |
-| Ctrl-D | Finish |
+| Ctrl-D | Finish, and print the order |
+| Ctrl-C | Leave without printing it |

@@ -1,6 +1,6 @@
 // seam-order DRAWING
 //
-// Lets a welding cell's programmer put a drawing's seams in order.
+// Lets a welding cell's programmer put a drawing's seams in order, and then prints that order.
 import cli
 import io
 import screen_io { ScreenIo }
@@ -8,9 +8,10 @@ import terminal
 import extra/term_ui as ui
 import ./drawing
 import ./picker { Picker }
+import ./report
 import ./view
 
-// Picks the order in which a robot welds the seams in DRAWING.
+// Picks the order in which a robot welds the seams in DRAWING, and prints it at Ctrl-D.
 data Options { drawing: cli.File }
 
 Options is cli.Cli { drawing as "DRAWING" }
@@ -19,15 +20,31 @@ Options is cli.Cli { drawing as "DRAWING" }
 const time_to_stop = 5s
 
 fn run_on_screen(edit picker: Picker) -> ui.Ending {
-  (ending, received) = terminal.full_screen(time_to_stop, screen => with ScreenIo = screen.io() {
-    ui.run(edit picker, (edit draft, edit provider) => with ui.View = edit provider {
-      view.show(edit draft)
+  // Standard output may be the file that the order is to go in.
+  (ending, received) = terminal.take_over_output(() => {
+    terminal.full_screen(time_to_stop, screen => with ScreenIo = screen.io() {
+      ui.run(edit picker, (edit draft, edit provider) => with ui.View = edit provider {
+        view.show(edit draft)
+      })
     })
   })
 
   // This takes effect when main returns.
   if received is some(signal) { Signals.exit_with_signal(signal) }
   ending
+}
+
+fn print_order(picker: Picker) -> u8 {
+  io.write_stdout(report.text(picker.order)) catch e {
+    return io.report(1, "seam-order: can't print the order: {e}")
+  }
+
+  left = picker.seams_left()
+  if left > 0 {
+    Log.line("seam-order: the order leaves out {left} of {picker.seams.size} seams")
+  }
+
+  0
 }
 
 fn main() -> u8 {
@@ -43,7 +60,7 @@ fn main() -> u8 {
   }
 
   match ending {
-    :quit => 0
+    :quit => print_order(picker)
     :interrupted => 130  // as a shell reports Ctrl-C
   }
 }

@@ -26,12 +26,21 @@ test "seams are picked until Ctrl-D, and the terminal is put back" {
   Stdin.after(2s, "\x04")
   expect main() == 0 and Terminal.mode is :normal
   expect Stdout.out.contains("100.000 mm long") and Stdout.out.contains("Total travel 50.000 mm")
+  expect Stdout.out.ends_with("  30 40 0\n  30 90 0\nTotal travel 50.000 mm\n")
+    and Log.lines.is_empty()
 }
 
-test "Ctrl-C isn't a success" {
+test "an unfinished order is printed with a warning" {
   run_as_written()
-  Stdin.after(1s, "\x03")
-  expect main() == 130
+  Stdin.after(1s, "w\r\x04")
+  expect main() == 0 and Log.lines == ["seam-order: the order leaves out 1 of 2 seams"]
+  expect Stdout.out.contains("1. web: reversed")
+}
+
+test "Ctrl-C isn't a success, and prints no order" {
+  run_as_written()
+  Stdin.after(1s, "w\r\x03")
+  expect main() == 130 and not Stdout.out.contains("1. web:")
 }
 
 test "the terminal is put back after SIGTERM" {

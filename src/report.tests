@@ -1,0 +1,21 @@
+import ./fixtures { seam_of }
+
+test "a reversed seam has all of its points backwards, and unrounded" {
+  var order = Order()
+  _ = order.append(seam_of("web", "0 0 0, 3 4 0, 3 4 1.00025 corner"))
+  _ = order.append(seam_of("lug", "9 0 0 corner, -2 0 0 corner"))
+  expect text(order) == """
+    1. web: reversed, 6.000 mm long
+      3 4 1.00025
+      3 4 0
+      0 0 0
+    travel 2.000 mm by (-2, 0, 0)
+    2. lug: reversed, 11.000 mm long, needs a run-off tab
+      -2 0 0
+      9 0 0
+    Total travel 2.000 mm
+
+    """
+}
+
+expect text(Order()) == "Total travel 0.000 mm\n"
