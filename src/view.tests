@@ -97,6 +97,17 @@ test "a long order scrolls, and a change brings its end back into view" {
   expect screen.press(page_up.repeat(3) + backspace).text().contains("5. lug")
 }
 
+test "whatever is pressed, each seam is either in the order or on offer" (choices: List<u8>) {
+  keys = ["\r", "\r", backspace, down, "\x1b[A", page_up, "\t", "\x15", "g", "e", " ", "é"]
+  var screen = Screen()
+  for choice in choices { _ = screen.press(keys[choice % keys.size]) }
+  _ = screen.press(escape)
+
+  ordered = screen.picker.order.welds.map(weld => weld.seam.name)
+  offered = screen.picker.matches.map(position => screen.picker.seams[position].name)
+  expect (ordered + offered).sorted() == bracket().map(seam => seam.name).sorted()
+}
+
 test "a screen of any size can be drawn" (columns: u8, rows: u8) {
   var screen = Screen((Int(columns), Int(rows)))
   _ = screen.press("wf\rlug\rg")
