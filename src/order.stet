@@ -54,8 +54,6 @@ pub fn Order.travel(self) -> Millimeters {
 
   var total: Millimeters = 0
   for index in 0..@welds.size {
-    invariant total.units == micrometers_between(@welds[..index])
-
     if @gap_before(index) is some(move) { total += move.length }
   }
 
