@@ -88,11 +88,20 @@ fn drawing_text(seams: [Marks]) -> Text {
   text
 }
 
-test "a session gives the order that the model does" (seams: [Marks; 4], steps: Steps) {
-  if seams.any(marks => marks.all(mark => micrometers(mark, marks[0]) == 0)) {
-    expect drawing.parse(drawing_text(seams)) fails drawing.Mistake { problem: :too_short, .. }
-    return
+fn goes_nowhere(marks: [Mark]) -> Bool { marks.all(mark => micrometers(mark, marks[0]) == 0) }
+
+fn with_detour(marks: Marks) -> Marks {
+  detour = Mark { x: if marks[0].x == 0 { 1 } else { 0 }, y: marks[0].y, is_corner: false }
+  [marks[0], detour, marks[1]]
+}
+
+test "a session gives the order that the model does" (drawn: [Marks; 4], steps: Steps) {
+  if drawn.any(marks => goes_nowhere(marks)) {
+    expect drawing.parse(drawing_text(drawn)) fails drawing.Mistake { problem: :too_short, .. }
   }
+
+  // Such seams are generated often, so they're given a detour and the session goes ahead.
+  seams = drawn.map(marks => if goes_nowhere(marks) { with_detour(marks) } else { marks })
 
   var picker = Picker(drawing.parse(drawing_text(seams))), session = ui.Session.new((80, 24))
   var order = List<Laid>()
