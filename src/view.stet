@@ -11,8 +11,6 @@ const lit = Style { color: :yellow, bold: true, underline: true }
 const muted = Style { dim: true }
 const warning = Style { color: :red, bold: true }
 
-const scroll_rows = 8
-
 pub fn show(edit picker: Picker) {
   ui.intercept_keys(event => handle_key(edit picker, event))
   ui.row(() => {
@@ -37,8 +35,6 @@ fn handle_key(edit picker: Picker, event: tui.Event) -> Bool {
       picker.remove_last()
     :key(:enter, :plain) => picker.append_selected()
     :key(:escape, :plain) => picker.search("")
-    :key(:page_up, :plain) => ui.scroll_by("order", -scroll_rows)
-    :key(:page_down, :plain) => ui.scroll_by("order", scroll_rows)
     :key(:char('d'), :ctrl) => ui.quit()
     else => return false
   }
@@ -85,19 +81,33 @@ fn lit_name(name: Str, typed: Str) -> List<tui.Run> {
 
 fn order_list(order: Order) {
   count = order.welds.size
-  ui.scroll_list(
-    "order",
-    count,
-    follows_end: true,
-    takes_focus: false,
-    row => order_item(order, row),
-  )
+  ui.with_size((_, rows) => {
+    ui.intercept_keys(event => turn_page(event, rows))
+    ui.scroll_list(
+      "order",
+      count,
+      follows_end: true,
+      takes_focus: false,
+      row => order_item(order, row),
+    )
+  })
 
   // The order changes at its end, so that has to be in view even if the list was scrolled up.
   if ui.has_changed("count", "{count}") { ui.scroll_to("order", count) }
 
   ui.separator()
   ui.label("Total travel {order.travel()} mm", style: Style { bold: true })
+}
+
+// Takes the page keys, which the list of matches would otherwise get.
+fn turn_page(event: tui.Event, rows: Int) -> Bool {
+  match event {
+    :key(:page_up, :plain) => ui.scroll_by("order", -rows)
+    :key(:page_down, :plain) => ui.scroll_by("order", rows)
+    else => return false
+  }
+
+  true
 }
 
 fn order_item(order: Order, row: Size) {

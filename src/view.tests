@@ -91,10 +91,17 @@ test "the preview follows the highlighted match" {
 test "a long order scrolls, and a change brings its end back into view" {
   var screen = Screen((80, 12))
   expect screen.press("\r".repeat(5)).text().contains("5. lug")
-  expect screen.press(page_up.repeat(2)).text().contains("1. web-front")
-  expect screen.press(page_down.repeat(2)).text().contains("5. lug")
-  expect screen.press(page_up.repeat(2) + "\r").text().contains("6. boss")
+  expect screen.press(page_up.repeat(3)).text().contains("1. web-front")
+  expect screen.press(page_down.repeat(3)).text().contains("5. lug")
+  expect screen.press(page_up.repeat(3) + "\r").text().contains("6. boss")
   expect screen.press(page_up.repeat(3) + backspace).text().contains("5. lug")
+}
+
+test "paging skips no row, even on a short screen" {
+  var screen = Screen((80, each(7..14)))
+  var seen = screen.press("\r".repeat(6)).text()
+  for _ in 0..24 { seen.add(screen.press(page_up).text()) }
+  expect seen.contains(wording.tab_flag) and bracket().all(seam => seen.contains(". {seam.name}"))
 }
 
 test "whatever is pressed, each seam is either in the order or on offer" (choices: List<u8>) {
