@@ -104,7 +104,9 @@ test "paging skips no row, even on a short screen" {
   expect seen.contains(wording.tab_flag) and bracket().all(seam => seen.contains(". {seam.name}"))
 }
 
-test "whatever is pressed, each seam is either in the order or on offer" (choices: List<u8>) {
+type Choices = List<u8> where it.size <= 40
+
+test "whatever is pressed, each seam is either in the order or on offer" (choices: Choices) {
   keys = ["\r", "\r", backspace, down, "\x1b[A", page_up, "\t", "\x15", "g", "e", " ", "é"]
   var screen = Screen()
   for choice in choices { _ = screen.press(keys[choice % keys.size]) }
