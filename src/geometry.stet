@@ -16,7 +16,11 @@ pub type Point = Vector
 pub type Millimeters = Decimal(3)
 
 pub fn distance(a: Point, b: Point) -> Millimeters {
+  claim never panics
   claim result >= 0
+
+  // It's the straight line to the nearest micrometer. The extra 0.0001 is for the floats' rounding.
+  claim (F64(result.units) - 1000.0 * straight_line(a, b)).abs() <= 0.5001
 
   // This is the diagonal of the box around the two points, so its floats are the same whichever
   // point comes first.
@@ -26,12 +30,29 @@ pub fn distance(a: Point, b: Point) -> Millimeters {
   Millimeters.units(micrometers.to_int() else panic("points are at most a few kilometers apart"))
 }
 
+spec fn straight_line(a: Point, b: Point) -> F64 {
+  (x, y, z) = (apart(a.x, b.x), apart(a.y, b.y), apart(a.z, b.z))
+  (x * x + y * y + z * z).sqrt()
+}
+
+spec fn apart(a: F64, b: F64) -> F64 { max(a, b) - min(a, b) }
+
 fn Vector.norm(self) -> F64 { (@x * @x + @y * @y + @z * @z).sqrt() }
 
 // A move of the torch with the arc off.
 pub data Gap { offset: Vector, length: Millimeters }
 
-pub fn gap(from: Point, to: Point) -> Gap { Gap { offset: to - from, length: distance(from, to) } }
+pub fn gap(from: Point, to: Point) -> Gap {
+  claim result.length == distance(from, to)
+  claim result.offset == Vector { x: to.x - from.x, y: to.y - from.y, z: to.z - from.z }
+
+  // Following the offset brings the torch to the next start, and not away from it.
+  claim (from.x + result.offset.x - to.x).abs() <= 1e-6
+    and (from.y + result.offset.y - to.y).abs() <= 1e-6
+    and (from.z + result.offset.z - to.z).abs() <= 1e-6
+
+  Gap { offset: to - from, length: distance(from, to) }
+}
 
 pub fn chain_length(points: [Point]) -> Millimeters {
   claim result.units == micrometers_along(points)
@@ -48,6 +69,22 @@ pub spec fn micrometers_along(points: [Point]) -> Int {
   if points.size < 2 { return 0 }
   last = points.size - 1
   micrometers_along(points[..last]) + distance(points[last - 1], points[last]).units
+}
+
+// No move of a micrometer or more along an axis is counted as nothing.
+pub proof fn a_move_counts(a: Point, b: Point) {
+  require max(apart(a.x, b.x), max(apart(a.y, b.y), apart(a.z, b.z))) >= 0.001
+
+  claim distance(a, b) > 0
+
+  diagonal_is_longest(apart(a.x, b.x), apart(a.y, b.y), apart(a.z, b.z))
+  prove straight_line(a, b) >= 0.0009
+}
+
+proof fn diagonal_is_longest(x: F64, y: F64, z: F64) {
+  require 0.0 <= x <= 3e6, 0.0 <= y <= 3e6, 0.0 <= z <= 3e6
+
+  claim (x * x + y * y + z * z).sqrt() + 1e-6 >= max(x, max(y, z))
 }
 
 proof fn distance_is_symmetric(a: Point, b: Point) { claim distance(a, b) == distance(b, a) }

@@ -1,3 +1,4 @@
+import arrays
 import ./fixtures { at }
 
 test "a distance is a straight line in three dimensions" {
@@ -22,6 +23,21 @@ test "a distance agrees with exact arithmetic" (a: [i16; 3], b: [i16; 3]) {
   squared = [0, 1, 2].sum(axis => ((Int(b[axis]) - a[axis]) * 1000).pow(2))
   half_micrometers = (4 * squared).isqrt()
   expect distance(from, to).units == (half_micrometers + 1) / 2
+}
+
+// Up to half a meter, in micrometers.
+type Fine = Int where -500_000 <= it <= 500_000
+
+test "so does one between fractions, even far from the origin" (a: [Fine; 3], b: [Fine; 3]) {
+  origin = each(0.0, 999_000.0)
+  [from, to] = arrays.map([a, b], place => {
+    [x, y, z] = arrays.map(place, micrometers => origin + F64(micrometers) / 1000.0)
+    at(x, y, z)
+  })
+
+  // A distance that's within the floats' error of a half may round either way.
+  exact = F64([0, 1, 2].sum(axis => (b[axis] - a[axis]).pow(2))).sqrt()
+  expect (F64(distance(from, to).units) - exact).abs() <= 0.500001
 }
 
 test "a chain's length follows every leg" {

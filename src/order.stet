@@ -46,6 +46,11 @@ pub fn Order.torch(self) -> Point? {
 pub fn Order.gap_before(self, index: Size) -> Gap? {
   require index < @welds.size
 
+  claim (result is none) == (index == 0)
+  claim if result is some(move) {
+    identical(move, gap(@welds[index - 1].stop(), @welds[index].start()))
+  }
+
   if index == 0 { none } else { gap(@welds[index - 1].stop(), @welds[index].start()) }
 }
 
