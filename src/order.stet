@@ -1,13 +1,24 @@
 // The welds in the order that the robot lays them.
 import ./geometry { Gap, Millimeters, Point, distance, gap }
 import ./seam { Seam }
-import ./weld { Weld }
+import ./weld { Weld, starts_at_nearer_end }
 
 pub type Order { pub readonly welds: List<Weld> = [] }
   // No seam is welded twice.
   claim every i in 0..@welds.size {
     every j in 0..i { @welds[i].seam.name != @welds[j].seam.name }
   }
+  // A seam's nearer end is measured from where the seam before it stops.
+  claim every i, weld in @welds {
+    starts_at_nearer_end(weld, if i == 0 { none } else { @welds[i - 1].stop() })
+  }
+  // Whatever is done to an order, it only gains or loses a weld at its end.
+  claim every method { differ_only_at_end(old @welds, @welds) }
+
+pub spec fn differ_only_at_end(before: [Weld], after: [Weld]) -> Bool {
+  shared = min(before.size, after.size)
+  max(before.size, after.size) <= shared + 1 and identical(before[..shared], after[..shared])
+}
 
 pub fn Order.new() -> Order { Order {} }
 
@@ -27,6 +38,7 @@ pub fn Order.append(edit self, seam: Frozen<Seam>) -> Bool {
 // How the seam would be run if it were appended now.
 pub fn Order.next_weld(self, seam: Frozen<Seam>) -> Weld {
   claim identical(result.seam, seam)
+  claim starts_at_nearer_end(result, @torch())
 
   Weld(seam, @torch())
 }
@@ -39,6 +51,12 @@ pub fn Order.remove_last(edit self) -> Weld? {
 
 // Where the last weld leaves the torch.
 pub fn Order.torch(self) -> Point? {
+  claim if @welds.is_empty() {
+    result is none
+  } else {
+    identical(result, some(@welds[@welds.size - 1].stop()))
+  }
+
   if @welds.last() is some(weld) { weld.stop() } else { none }
 }
 

@@ -10,11 +10,7 @@ pub type Weld { pub readonly seam: Frozen<Seam>, pub readonly is_reversed: Bool 
 pub fn Weld.new(take seam: Frozen<Seam>, torch: Point?) -> Weld {
   claim identical(result.seam, seam)
 
-  // When the corners leave a choice, the torch goes to the nearer end.
-  claim if torch is some(from)
-      and seam.has_corner_at(seam.first()) == seam.has_corner_at(seam.last()) {
-    distance(from, result.start()) <= distance(from, result.stop())
-  }
+  claim starts_at_nearer_end(result, torch)
 
   is_reversed = match (seam.has_corner_at(seam.first()), seam.has_corner_at(seam.last())) {
     (true, false) => false
@@ -23,6 +19,18 @@ pub fn Weld.new(take seam: Frozen<Seam>, torch: Point?) -> Weld {
   }
 
   Weld { seam, is_reversed }
+}
+
+// When the corners leave a choice, the torch goes to the nearer end. On a tie, or with no earlier
+// weld, the seam runs as drawn.
+pub spec fn starts_at_nearer_end(weld: Weld, torch: Point?) -> Bool {
+  if weld.seam.corners.has(weld.start()) != weld.seam.corners.has(weld.stop()) { return true }
+  from = torch else return not weld.is_reversed
+  if weld.is_reversed {
+    distance(from, weld.start()) < distance(from, weld.stop())
+  } else {
+    distance(from, weld.start()) <= distance(from, weld.stop())
+  }
 }
 
 pub fn Weld.start(self) -> Point {
@@ -35,7 +43,7 @@ pub fn Weld.stop(self) -> Point {
 
 // The points in the order that the torch passes them.
 pub fn Weld.path(self) -> List<Point> {
-  claim identical(result, @seam.points) or identical(result, @seam.points.reversed())
+  claim identical(result, if @is_reversed { @seam.points.reversed() } else { @seam.points })
   claim micrometers_along(result) == @seam.length.units
   claim identical(result[0], @start()) and identical(result[result.size - 1], @stop())
 
