@@ -1,19 +1,69 @@
 // The finished order as text, with each seam's points in the order that the torch passes them.
+import ./geometry { Point, gap }
 import ./order { Order }
+import ./weld { Weld }
 import ./wording
 
 pub fn text(order: Order) -> Text {
+  claim result == entries(order.welds) + "Total travel {order.travel()} mm\n"
+
   var report = ""
   for index, weld in order.welds {
-    if order.gap_before(index) is some(gap) { report.add("{wording.travel(gap)}\n") }
+    invariant report == entries(order.welds[..index])
 
-    report.add("{index + 1}. {weld.seam.name}: {wording.direction_and_length(weld)}")
-    report.add(if weld.needs_run_off_tab() { ", {wording.tab_flag}\n" } else { "\n" })
-
-    // The robot goes to these, so they aren't rounded as they are on the screen.
-    for point in weld.path() { report.add("  {point.x} {point.y} {point.z}\n") }
+    if order.gap_before(index) is some(move) { report.add("{wording.travel(move)}\n") }
+    add_weld(edit report, index + 1, weld)
   }
 
   report.add("Total travel {order.travel()} mm\n")
   report
 }
+
+fn add_weld(edit report: Text, number: Int, weld: Weld) {
+  claim report == old report + entry(number, weld)
+
+  report.add("{number}. {weld.seam.name}: {wording.direction_and_length(weld)}")
+  report.add(if weld.needs_run_off_tab() { ", {wording.tab_flag}\n" } else { "\n" })
+  add_points(edit report, weld.path())
+}
+
+fn add_points(edit report: Text, points: [Point]) {
+  claim report == old report + point_lines(points)
+
+  for index, point in points {
+    invariant report == old report + point_lines(points[..index])
+
+    report.add(point_line(point))
+  }
+}
+
+// The robot goes to these, so they aren't rounded as they are on the screen.
+fn point_line(point: Point) -> Text { "  {point.x} {point.y} {point.z}\n" }
+
+// Every weld once and in order, each after the move that leads to it.
+spec fn entries(welds: [Weld]) -> [u8] {
+  last = welds.last() else return []
+  earlier = welds[..welds.size - 1]
+  before = earlier.last() else return entry(1, last)
+  entries(earlier)
+    + "{wording.travel(gap(before.stop(), last.start()))}\n"
+    + entry(welds.size, last)
+}
+
+// The word for the direction goes with the order of the points below it, and the tab with the
+// marks.
+spec fn entry(number: Int, weld: Weld) -> [u8] {
+  seam = weld.seam
+  (word, points) = if weld.is_reversed {
+    ("reversed", seam.points.reversed())
+  } else {
+    ("as drawn", seam.points)
+  }
+
+  has_two_corners = seam.corners.has(points[0]) and seam.corners.has(points[points.size - 1])
+  "{number}. {seam.name}: {word}, {seam.length} mm long"
+    + (if has_two_corners { ", needs a run-off tab\n" } else { "\n" })
+    + point_lines(points)
+}
+
+spec fn point_lines(points: [Point]) -> [u8] { points.flat_map(point => point_line(point).bytes) }

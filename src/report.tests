@@ -19,3 +19,8 @@ test "a reversed seam has all of its points backwards, and unrounded" {
 }
 
 expect text(Order()) == "Total travel 0.000 mm\n"
+
+test "a printed point reads back as exactly the same place" (point: Point) {
+  numbers = point_line(point).words().map(word => word.to_float())
+  expect numbers == [some(point.x), some(point.y), some(point.z)]
+}
