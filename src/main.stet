@@ -35,6 +35,11 @@ fn run_on_screen(edit picker: Picker) -> ui.Ending {
 }
 
 fn print_order(picker: Picker) -> u8 {
+  claim if result == 0 { io.printed() == report.text(picker.order).bytes }
+
+  // An order that leaves seams out never passes without a warning.
+  claim if result == 0 { (Log.line called) == (picker.seams_left() > 0) }
+
   io.write_stdout(report.text(picker.order)) catch e {
     return io.report(1, "seam-order: can't print the order: {e}")
   }
@@ -48,6 +53,13 @@ fn print_order(picker: Picker) -> u8 {
 }
 
 fn main() -> u8 {
+  // An order that was abandoned is never printed, and a finished one is unless the exit code says
+  // so.
+  claim before report.text(_) { run_on_screen returned :quit }
+  claim if result == 0 {
+    after run_on_screen(_) returned :quit { print_order returned 0 }
+  }
+
   options = cli.read<Options>("seam-order") catch e { return cli.report(e) }
   text = io.read_text(options.drawing.path()) catch e { return io.report(1, "seam-order: {e}") }
   seams = drawing.parse(text) catch mistake {

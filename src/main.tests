@@ -50,6 +50,33 @@ test "the terminal is put back after SIGTERM" {
   expect Terminal.mode is :normal and Signals.exit_signal == :term
 }
 
+test "a signal discards the order" {
+  run_as_written()
+  signal = each(unix.SignalKind.term, :hup)
+  Stdin.after(1s, "w\r")
+  Signals.after(2s, signal)
+  expect main() != 0 and Signals.exit_signal == signal
+  expect Stdout.out.contains("100.000 mm long") and not Stdout.out.contains("1. web:")
+}
+
+test "an order that can't be printed isn't a success" {
+  var picker = Picker(drawing.parse(part))
+  picker.append_selected()
+  Stdout.lost = true
+  expect print_order(picker) == 1
+  expect Log.lines.size == 1 and Log.lines[0].starts_with("seam-order: can't print the order: ")
+}
+
+test "a wrong command line exits with 2" {
+  Env.arguments = each([], ["part.seams", "other.seams"], ["--fast", "part.seams"])
+  expect main() == 2 and Stdout.out.is_empty()
+}
+
+test "a drawing that isn't UTF-8 is refused" {
+  Fs.files["part.seams"] = concat(["seam c", [u8(0xf4)], "te\n0 0\n1 1\n"])
+  expect main() == 1 and Log.lines.any(line => line.contains("UTF-8")) and Stdout.out.is_empty()
+}
+
 test "a mistake in the drawing is reported with its line" {
   run_as_written()
   Fs.files["part.seams"] = copy "seam web\n0 0\n1 1\nseam web\n".bytes
