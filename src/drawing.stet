@@ -2,6 +2,7 @@
 import unicode
 import ./geometry { Point, Vector }
 import ./seam { Seam }
+import ./sketch { Sketch, sketch_of, sketches_in, place_in, with_point }
 
 pub table Problem   | message: LogLine {
   no_seams          | "the drawing has no seams"
@@ -27,9 +28,27 @@ type Reader {
   has_z: Bool? = none,
 }
 
+spec fn sketches_of(seams: [Seam]) -> [Sketch] {
+  seams.map(seam => sketch_of(seam.name, seam.points, seam.corners))
+}
+
+spec fn Reader.sketches(self) -> [Sketch] {
+  draft = @draft else return sketches_of(@seams)
+  sketches_of(@seams) + [draft.sketch()]
+}
+
+spec fn Draft.sketch(self) -> Sketch { sketch_of(@name, @points, @corners) }
+
 pub fn parse(text: Str) -> List<Seam> {
+  // The seams are those of the text, in its order, each with just its own lines' points and marks.
+  claim if succeeds { identical(sketches_of(result), sketches_in(text.lines())) }
+
   var reader = Reader {}
-  for index, line in text.lines() {
+  lines = text.lines()
+  for index, line in lines {
+    invariant identical(reader.sketches(), sketches_in(lines[..index]))
+    invariant reader.draft is not none or reader.seams.is_empty()
+
     line_number = index + 1
     words = line.words().list()
     first = words.first() else continue
@@ -50,6 +69,9 @@ pub fn parse(text: Str) -> List<Seam> {
 }
 
 fn Reader.begin_seam(edit self, name: Str, line_number: Int) {
+  claim identical(@seams, old @seams)
+  claim if succeeds { identical(@draft, some(Draft { line_number, name })) }
+
   key = unicode.name_key(name)
   if key.is_empty() { fail Problem.no_name }
   if name.chars.any(char => char.is_unsafe_to_print()) { fail Problem.unprintable_name }
@@ -58,6 +80,13 @@ fn Reader.begin_seam(edit self, name: Str, line_number: Int) {
 }
 
 fn Reader.add_point(edit self, words: [Str]) {
+  claim identical(@seams, old @seams)
+  claim if succeeds {
+    old @draft is some(before)
+      and @draft is some(after)
+      and identical(after.sketch(), with_point(before.sketch(), words.map(word => word.bytes)))
+  }
+
   is_corner = words.last() == "corner"
   coordinates = if is_corner { words[..words.size - 1] } else { words }
   point = parse_point(coordinates)
@@ -73,6 +102,10 @@ fn Reader.add_point(edit self, words: [Str]) {
 }
 
 fn Reader.end_seam(edit self) {
+  claim if succeeds {
+    @draft is none and identical(sketches_of(@seams), (old self).sketches())
+  }
+
   Draft { line_number, name, points, corners } = @draft.take() else return
   if points.size < 2 or points.all(point => point == points[0]) {
     fail Mistake { line_number, problem: :too_short }
@@ -82,6 +115,10 @@ fn Reader.end_seam(edit self) {
 }
 
 fn parse_point(words: [Str]) -> Point {
+  claim if succeeds {
+    2 <= words.size <= 3 and identical(result, place_in(words.map(word => word.bytes)))
+  }
+
   numbers = words.map(word => word.to_float() else fail Problem.bad_point)
   place = match numbers {
     [x, y] => Vector { x, y, z: 0.0 }
