@@ -27,6 +27,21 @@ type Reader {
   draft: Draft? = none,
   has_z: Bool? = none,
 }
+  claim have_different_names(@seams)
+  claim every seam in @seams { @name_keys.has(unicode.name_key(seam.name)) }
+  claim if @draft is some(draft) {
+    @name_keys.has(unicode.name_key(draft.name))
+      and every seam in @seams { unicode.name_key(seam.name) != unicode.name_key(draft.name) }
+  }
+
+// Names that differ only by case count as the same.
+pub spec fn have_different_names(seams: [Seam]) -> Bool {
+  every i in 0..seams.size {
+    every j in 0..i {
+      unicode.name_key(seams[i].name) != unicode.name_key(seams[j].name)
+    }
+  }
+}
 
 spec fn sketches_of(seams: [Seam]) -> [Sketch] {
   seams.map(seam => sketch_of(seam.name, seam.points, seam.corners))
@@ -42,6 +57,7 @@ spec fn Draft.sketch(self) -> Sketch { sketch_of(@name, @points, @corners) }
 pub fn parse(text: Str) -> List<Seam> {
   // The seams are those of the text, in its order, each with just its own lines' points and marks.
   claim if succeeds { identical(sketches_of(result), sketches_in(text.lines())) }
+  claim if succeeds { result.size > 0 and have_different_names(result) }
 
   var reader = Reader {}
   lines = text.lines()
