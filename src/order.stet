@@ -22,6 +22,10 @@ pub spec fn differ_only_at_end(before: [Weld], after: [Weld]) -> Bool {
 
 pub fn Order.new() -> Order { Order {} }
 
+pub spec fn Order.has(self, seam: Seam) -> Bool {
+  any weld in @welds { weld.seam.name == seam.name }
+}
+
 // Returns false if the seam is already in the order.
 pub fn Order.append(edit self, seam: Frozen<Seam>) -> Bool {
   claim result == every weld in old @welds { weld.seam.name != seam.name }

@@ -1,5 +1,6 @@
 // The state of the interface, and what the programmer can do to it.
-import ./order { Order }
+import ./drawing { have_different_names }
+import ./order { Order, differ_only_at_end }
 import ./seam { Seam }
 import ./search { Index }
 import ./weld { Weld }
@@ -13,41 +14,95 @@ pub type Picker {
   // The positions in `seams` of those that match and aren't in the order yet, the best first.
   pub readonly matches: List<Size> = [],
   // A row of `matches`.
-  pub selected: Size = 0,
+  pub readonly selected: Size = 0,
 }
+  claim have_different_names(@seams)
+  claim @selected < @matches.size or @selected == 0
+  // A seam that's in the order is never on offer.
+  claim every position in @matches { position < @seams.size and not @order.has(@seams[position]) }
+  // The matches are never stale, and leave out nothing else that was ranked.
+  claim @matches == offers(@seams, @index, @order, @typed)
+  // Only the drawing's own seams are welded.
+  claim every weld in @order.welds {
+    any seam in @seams { identical(seam, weld.seam) }
+  }
+  claim every method {
+    identical(@seams, old @seams) and differ_only_at_end(old @order.welds, @order.welds)
+  }
 
-// The seams' names have to differ, as a drawing's do.
 pub fn Picker.new(take seams: List<Seam>) -> Picker {
+  proved require have_different_names(seams)
+
+  claim result.order.welds.is_empty() and result.seams.size == (old seams).size
+  claim every i, seam in old seams { identical(result.seams[i], Frozen.of(seam)) }
+
   index = Index(seams.map(seam => seam.name))
   var shared = List<Frozen<Seam>>()
   for seam in take seams { shared.push(Frozen.of(seam)) }
 
-  var picker = Picker { seams: Frozen.of(shared), index: Frozen.of(index) }
-  picker.search("")
-  picker
+  matches = offers(shared, index, Order(), "")
+  Picker { seams: Frozen.of(shared), index: Frozen.of(index), matches }
+}
+
+fn offers(seams: [Frozen<Seam>], index: Index, order: Order, typed: Str) -> List<Size> {
+  claim every position in result { position < seams.size and not order.has(seams[position]) }
+  claim result == index.rank(typed)
+    .filter(position => position < seams.size and not order.has(seams[position]))
+
+  ordered = Set.of(order.welds.map(weld => weld.seam.name[..]))
+  prove every seam in seams { ordered.has(seam.name) == order.has(seam) }
+  ranked = index.rank(typed)
+  matches = ranked.filter(position => not ordered.has(seams[position].name))
+  prove every position in ranked { position < seams.size }
+  matches
 }
 
 pub fn Picker.search(edit self, take typed: Text) {
-  ordered = Set.of(@order.welds.map(weld => weld.seam.name[..]))
-  @matches = @index.rank(typed).filter(position => not ordered.has(@seams[position].name))
+  claim identical(@order, old @order) and @typed == old typed and @selected == 0
+
+  @matches = offers(@seams, @index, @order, typed)
   @typed = typed
   @selected = 0
+}
+
+pub fn Picker.select(edit self, row: Size) {
+  require row < @matches.size or row == 0
+
+  claim identical(self, Picker { ..old self, selected: row })
+
+  @selected = row
 }
 
 pub fn Picker.match_at(self, row: Size) -> Frozen<Seam>? { @seams[try @matches.get(row)] }
 
 // The weld that `append_selected` would add.
-pub fn Picker.preview(self) -> Weld? { @order.next_weld(try @match_at(@selected)) }
+pub fn Picker.preview(self) -> Weld? {
+  claim (result is none) == @matches.is_empty()
+  claim if result is some(weld) { identical(weld.seam, @seams[@matches[@selected]]) }
+
+  @order.next_weld(try @match_at(@selected))
+}
 
 pub fn Picker.append_selected(edit self) {
+  claim if (old self).preview() is some(weld) {
+    identical(@order.welds, old @order.welds + [weld]) and @typed == "" and @selected == 0
+  } else {
+    identical(self, old self)
+  }
+
   seam = @match_at(@selected) else return
-  if not @order.append(seam) { panic("a seam that's in the order was offered") }
-  @search("")
+  _ = @order.append(seam)  // It's accepted, since it was on offer.
+  @matches = offers(@seams, @index, @order, "")
+  @typed = ""
+  @selected = 0
 }
 
 pub fn Picker.remove_last(edit self) {
+  claim identical(@order.welds, (old @order.welds)[..max((old @order.welds).size - 1, 0)])
+
   _ = @order.remove_last()
-  @search(@typed)
+  @matches = offers(@seams, @index, @order, @typed)
+  @selected = 0
 }
 
 pub fn Picker.seams_left(self) -> Int { @seams.size - @order.welds.size }

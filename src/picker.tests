@@ -35,3 +35,11 @@ test "the preview is the weld that's appended" {
 
   expect picker.seams_left() == 0
 }
+
+test "the selected match is appended, and the selection goes back to the top" {
+  var picker = Picker(bracket())
+  picker.search("gusset")
+  picker.select(1)
+  picker.append_selected()
+  expect picker.ordered() == ["gusset-right"] and picker.selected == 0
+}

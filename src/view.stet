@@ -60,16 +60,12 @@ fn match_list(edit picker: Picker) {
     )
   }
 
-  picker.selected = ui.list(
-    "matches",
-    picker.matches.size,
-    picker.selected,
-    takes_focus: false,
-    row => {
-      seam = picker.match_at(row) else panic("the list has a row for each match")
-      ui.styled_text(lit_name(seam.name, picker.typed))
-    },
-  )
+  selected = ui.list("matches", picker.matches.size, picker.selected, takes_focus: false, row => {
+    seam = picker.match_at(row) else panic("the list has a row for each match")
+    ui.styled_text(lit_name(seam.name, picker.typed))
+  })
+
+  picker.select(selected)
 }
 
 fn lit_name(name: Str, typed: Str) -> List<tui.Run> {
