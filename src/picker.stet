@@ -26,6 +26,7 @@ pub type Picker {
   claim every weld in @order.welds {
     any seam in @seams { identical(seam, weld.seam) }
   }
+  claim @seams.count(seam => not @order.has(seam)) == @seams.size - @order.welds.size
   claim every method {
     identical(@seams, old @seams) and differ_only_at_end(old @order.welds, @order.welds)
   }
@@ -92,6 +93,7 @@ pub fn Picker.append_selected(edit self) {
 
   seam = @match_at(@selected) else return
   _ = @order.append(seam)  // It's accepted, since it was on offer.
+  proof one_fewer_left(@seams, old @order, @order)
   @matches = offers(@seams, @index, @order, "")
   @typed = ""
   @selected = 0
@@ -101,8 +103,29 @@ pub fn Picker.remove_last(edit self) {
   claim identical(@order.welds, (old @order.welds)[..max((old @order.welds).size - 1, 0)])
 
   _ = @order.remove_last()
+  proof one_fewer_left(@seams, @order, old @order)
   @matches = offers(@seams, @index, @order, @typed)
   @selected = 0
 }
 
-pub fn Picker.seams_left(self) -> Int { @seams.size - @order.welds.size }
+pub fn Picker.seams_left(self) -> Int {
+  claim result == @seams.count(seam => not @order.has(seam))
+
+  @seams.size - @order.welds.size
+}
+
+proof fn one_fewer_left(seams: [Frozen<Seam>], shorter: Order, longer: Order) {
+  require have_different_names(seams)
+  require identical(shorter.welds, longer.welds[..max(longer.welds.size - 1, 0)])
+  require every weld in longer.welds {
+    any seam in seams { identical(seam, weld.seam) }
+  }
+
+  claim seams.count(seam => not shorter.has(seam)) + shorter.welds.size
+    == seams.count(seam => not longer.has(seam)) + longer.welds.size
+
+  if longer.welds.last() is some(last)
+      and seams.find_where(seam => seam.name == last.seam.name) is some(at) {
+    count_differs_at(seams, at, seam => not shorter.has(seam), seam => not longer.has(seam))
+  }
+}

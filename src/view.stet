@@ -12,6 +12,12 @@ const muted = Style { dim: true }
 const warning = Style { color: :red, bold: true }
 
 pub fn show(edit picker: Picker) {
+  // Only a key changes the order, or finishes.
+  claim never uses Order.append except [handle_key]
+  claim never uses Order.remove_last except [handle_key]
+  claim never uses ui.quit except [handle_key]
+  claim if handle_key never called { identical(picker.order, old picker.order) }
+
   ui.intercept_keys(event => handle_key(edit picker, event))
   ui.row(() => {
     ui.panel("Seams: {picker.seams_left()} left", width: :percent(36), padding: (1, 0), () => {
@@ -29,6 +35,29 @@ pub fn show(edit picker: Picker) {
 
 // Takes the keys that the search box would otherwise get. Returns false for the rest.
 fn handle_key(edit picker: Picker, event: tui.Event) -> Bool {
+  spec before = (old picker).order.welds
+  spec is_enter = event is :key(:enter, :plain)
+  spec is_backspace = event is :key(:backspace, :plain) | :key(:char('h'), :ctrl)
+  spec appends = is_enter and not (old picker).matches.is_empty()
+  spec removes = is_backspace and (old picker).typed.is_empty() and not before.is_empty()
+
+  // Enter appends the selected match, Backspace removes the last seam unless there's a letter to
+  // delete, and no other key changes the order.
+  claim if appends {
+    picker.order.welds.size == before.size + 1
+      and identical(picker.order.welds[..before.size], before)
+      and identical(
+        picker.order.welds[before.size].seam,
+        (old picker).seams[(old picker).matches[(old picker).selected]],
+      )
+  }
+
+  claim if removes { identical(picker.order.welds, before[..before.size - 1]) }
+  claim if not appends and not removes { identical(picker.order.welds, before) }
+
+  // Only Ctrl-D finishes.
+  claim (ui.quit called) == (event is :key(:char('d'), :ctrl))
+
   match event {
     // Some terminals send Backspace as Ctrl-H.
     :key(:backspace, :plain) | :key(:char('h'), :ctrl) if picker.typed.is_empty() =>
