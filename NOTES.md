@@ -22,14 +22,16 @@
 
 ## Other rules
 - A drawing is UTF-8 text with at least one seam, and a seam has at least two different points.
-- Names have to differ by more than case or spacing, and can't have control characters.
+- Names have to differ by more than case or spacing, and can't have control characters. Any run of
+  spaces counts as one, even of no-break spaces, but `rib 1` and `rib1` are different names.
 - A coordinate is between -1,000,000 and 1,000,000 mm, so that no distance overflows.
 - A place that's marked once in a seam is a corner wherever that seam passes it. So a closed seam
   that's marked at one end has a corner at both.
 - Each leg of a seam, and each gap, is a straight line that's rounded to 0.001 mm before it's added
   up. So the figures on the screen add up exactly.
 - Matching ignores case and accents, and a space separates words that can match in any order. A name
-  that's typed in full comes first. With nothing typed, the seams are in the drawing's order.
+  that's typed in full comes first, even with extra spaces or other accents, unless those spell
+  another name. With nothing typed, the seams are in the drawing's order.
 - The drawing is never changed, and nothing is saved. Only Ctrl-D prints the order, so Ctrl-C or a
   signal discards it.
 - An order that leaves seams out is still printed, with a warning on standard error, and exit code 0.

@@ -1,7 +1,6 @@
 // Reads a drawing's text. README.md describes the format.
-import unicode
 import ./geometry { Point, Vector }
-import ./seam { Seam }
+import ./seam { Seam, name_key }
 import ./sketch { Sketch, sketch_of, sketches_in, place_in, with_point }
 
 pub table Problem   | message: LogLine {
@@ -28,18 +27,15 @@ type Reader {
   has_z: Bool? = none,
 }
   claim have_different_names(@seams)
-  claim every seam in @seams { @name_keys.has(unicode.name_key(seam.name)) }
+  claim every seam in @seams { @name_keys.has(name_key(seam.name)) }
   claim if @draft is some(draft) {
-    @name_keys.has(unicode.name_key(draft.name))
-      and every seam in @seams { unicode.name_key(seam.name) != unicode.name_key(draft.name) }
+    @name_keys.has(name_key(draft.name))
+      and every seam in @seams { name_key(seam.name) != name_key(draft.name) }
   }
 
-// Names that differ only by case count as the same.
 pub spec fn have_different_names(seams: [Seam]) -> Bool {
   every i in 0..seams.size {
-    every j in 0..i {
-      unicode.name_key(seams[i].name) != unicode.name_key(seams[j].name)
-    }
+    every j in 0..i { name_key(seams[i].name) != name_key(seams[j].name) }
   }
 }
 
@@ -88,7 +84,7 @@ fn Reader.begin_seam(edit self, name: Str, line_number: Int) {
   claim identical(@seams, old @seams)
   claim if succeeds { identical(@draft, some(Draft { line_number, name })) }
 
-  key = unicode.name_key(name)
+  key = name_key(name)
   if key.is_empty() { fail Problem.no_name }
   if name.chars.any(char => char.is_unsafe_to_print()) { fail Problem.unprintable_name }
   if not @name_keys.add(key) { fail Problem.repeated_name }

@@ -27,6 +27,11 @@ test "a bad name is refused" {
   expect mistake_in("seam web\n0 0\n1 1\nseam WEB\n2 2\n3 3") == (4, :repeated_name)
 }
 
+test "names that differ only in their spaces are refused" {
+  name = each("rib  1", "rib\t1", "rib\u{a0}1", "rib 1\u{a0}", "rib \u{2009}1")
+  expect mistake_in("seam rib 1\n0 0\n1 1\nseam {name}\n2 2\n3 3") == (4, :repeated_name)
+}
+
 test "a seam that goes nowhere is refused at its name" {
   points = each("", "1 1\n", "1 1\n1 1 corner\n")
   expect mistake_in("\nseam a\n{points}") == (2, :too_short)

@@ -1,12 +1,22 @@
 // Ranks seams' names against what has been typed.
+import text_search
 import unicode
 import extra/fuzzy
+import ./seam { name_key }
 
 pub type Index { names: List<Text>, position_by_key: Map<Text, Size> }
 
 pub fn Index.new(take names: List<Text>) -> Index {
   var position_by_key = Map<Text, Size>()
-  for position, name in names { position_by_key[unicode.name_key(name)] = position }
+  for position, name in names { position_by_key[name_key(name)] = position }
+
+  // A name can be typed without its accents too, unless that spells another name.
+  for position, name in names {
+    if not name.is_ascii() {
+      _ = position_by_key.get_or_insert(text_search.fold(name_key(name)), position)
+    }
+  }
+
   Index { names, position_by_key }
 }
 
@@ -15,12 +25,16 @@ pub fn Index.rank(self, typed: Str) -> List<Size> {
   var ranked = query(typed).best_match_indexes(@names, @names.size)
 
   // A query's words match in any order, so "rib 2 1" could otherwise lose to "rib 1 2".
-  if @position_by_key.get(unicode.name_key(typed)) is some(exact)
-      and ranked.find(exact) is some(place) {
+  if @named_in_full(typed) is some(exact) and ranked.find(exact) is some(place) {
     ranked.insert(0, ranked.remove(place))
   }
 
   ranked
+}
+
+fn Index.named_in_full(self, typed: Str) -> Size? {
+  key = name_key(typed)
+  @position_by_key.get(key) else @position_by_key.get(text_search.fold(key))
 }
 
 // Returns the byte offsets of the characters in `name` that matched.

@@ -28,3 +28,14 @@ test "the offsets are those of the letters that matched" {
   expect matched_offsets("gusset-left", "GL") == [0, 7]
   expect matched_offsets("côté", "te") == [3, 4]
 }
+
+test "a name that's typed in full comes first with other spacing or accents" {
+  expect ranked(["rib 1 2", "rib 2 1"], each("rib  2 1", " rib 2 1 ", "rïb 2 1"))[0] == "rib 2 1"
+  expect ranked(["rib 1 2", "rib\u{a0}2 1"], "rib 2 1")[0] == "rib\u{a0}2 1"
+  expect ranked(["Côté 1 2", "Côté 2 1"], each("cote 2 1", "côte 2 1"))[0] == "Côté 2 1"
+}
+
+test "of two names that differ by an accent, the one that was typed comes first" {
+  names: List<Text> = each(["cote", "côté"], ["côté", "cote"])
+  for name in names { expect ranked(names, name)[0] == name }
+}
