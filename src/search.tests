@@ -1,3 +1,6 @@
+import random
+import ./spelling { matches, plain, random_letters, spelled }
+
 fn ranked(names: List<Text>, typed: Str) -> List<Text> {
   Index(names).rank(typed).map(position => names[position])
 }
@@ -38,4 +41,75 @@ test "a name that's typed in full comes first with other spacing or accents" {
 test "of two names that differ by an accent, the one that was typed comes first" {
   names: List<Text> = each(["cote", "côté"], ["côté", "cote"])
   for name in names { expect ranked(names, name)[0] == name }
+}
+
+// No two of these are the same even without their accents.
+fn random_names(edit rng: random.Rng, count: Int) -> List<Text> {
+  var names = List<Text>(), seen = Set.of<Text>([""])
+  while names.size < count {
+    name = random_letters(edit rng, 7).words().list().join(" ")
+    if seen.add(spelled(name)) { names.push(name) }
+  }
+
+  names
+}
+
+test "the matches are the names that have the letters, each once and the best first" (seed: u64) {
+  // The library switches to other code at 256 names.
+  var rng = random.new(seed)
+  names = random_names(edit rng, each(20, 300))
+  typed = random_letters(edit rng, 4)
+  found = ranked(names, typed)
+  expect found.sorted() == names.filter(name => matches(name, typed)).sorted()
+
+  in_full = found.count(name => spelled(name) == spelled(typed))
+  expect found[..in_full].all(name => spelled(name) == spelled(typed))
+
+  scores = found[in_full..].map(name => fuzzy.query(plain(typed)).score(name))
+  expect scores.reversed().map(score => score else panic("it matched")).is_sorted()
+}
+
+test "any name comes first when it's typed in full, however it's written" (seed: u64) {
+  var rng = random.new(seed)
+  names = random_names(edit rng, 40)
+  index = Index(names)
+  for position, name in names {
+    for typed in [copy name, plain(name), name.upper_ascii(), name.replace(" ", "  ") + " "] {
+      expect index.rank(typed).first() == position
+    }
+  }
+}
+
+test "so does any name that a drawing can have" (written: Text, other: Text) {
+  name = written.words().list().join(" ")
+  if name_key(name).is_empty() or name.chars.any(char => char.is_unsafe_to_print()) { return }
+  if name_key(other) == name_key(name) { return }
+  expect ranked([other, name + "2", name], name).first() == name
+}
+
+test "letters that begin a name beat the same ones scattered in it" (seed: u64) {
+  var rng = random.new(seed)
+  letters = random_letters(edit rng, 4).replace(" ", "a").replace("-", "b")
+  scattered = "z" + plain(letters).char_list().map(char => "{char}z").join("")
+  leading = letters + "z".repeat(scattered.size)
+  expect ranked([scattered, leading], letters) == [leading, scattered]
+}
+
+test "the lit letters spell what was typed, and no more" (seed: u64) {
+  var rng = random.new(seed)
+  typed = random_letters(edit rng, 4)
+  for name in random_names(edit rng, 20) {
+    offsets = matched_offsets(name, typed)
+    expect offsets.is_sorted() and Set.of(offsets).size == offsets.size
+    if not matches(name, typed) {
+      expect offsets.is_empty()
+      continue
+    }
+
+    // Two words may share a letter.
+    lit = plain(offsets.map(offset => "{name[offset..].char_list()[0]}").join(""))
+    wanted = plain(typed).replace(" ", "")
+    expect matches(lit, typed) and lit.size <= wanted.size
+    expect lit.bytes.all(letter => wanted.has(letter))
+  }
 }

@@ -1,0 +1,47 @@
+// A plain model of matching, on an alphabet that's small enough for random names to match often.
+import random
+
+// Each letter as it's written, and as it's matched. The last has its accent as a second character.
+const alphabet: [(Str, Str); 11] = [
+  ("a", "a"),
+  ("A", "a"),
+  ("b", "b"),
+  ("B", "b"),
+  ("1", "1"),
+  ("-", "-"),
+  (" ", " "),
+  ("e", "e"),
+  ("é", "e"),
+  ("É", "e"),
+  ("e\u{301}", "e"),
+]
+
+pub fn random_letters(edit rng: random.Rng, most: Int) -> Text {
+  var letters = ""
+  for _ in 0..=rng.below(most) { letters.add(alphabet[rng.below(alphabet.size)].0) }
+  letters
+}
+
+// Drops the case and the accents.
+pub fn plain(text: Str) -> Text {
+  var result = text.lower_ascii()
+  for (written, matched) in alphabet { result = result.replace(written, matched) }
+  result
+}
+
+pub fn spelled(text: Str) -> Text { plain(text).words().list().join(" ") }
+
+// A name matches if it has each typed word's letters in order.
+pub fn matches(name: Str, typed: Str) -> Bool {
+  letters = plain(name)
+  plain(typed).words().all(word => {
+    var found = 0
+    for letter in letters.bytes {
+      if word.get(found) == letter { found += 1 }
+    }
+
+    found == word.size
+  })
+}
+
+expect matches("Côté-B1", "1 tE") and not matches("ab", "ba") and not matches("ab", "aa")
