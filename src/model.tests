@@ -7,23 +7,52 @@ import ./report
 import ./view
 
 // A small grid makes ties, closed seams and shared ends common.
-type Coordinate = Int where -2 <= it <= 2
-data Mark { x: Coordinate, y: Coordinate, is_corner: Bool }
-type Marks = List<Mark> where 2 <= it.size <= 4
+type Cell = Int where -2 <= it <= 2
+data Spot { x: Cell, y: Cell, z: Cell, is_corner: Bool }
+type Spots = List<Spot> where 2 <= it.size <= 6
 
-const names: [Str; 4] = ["rib", "rib 1", "rib 10", "web"]
-type Which = Int where 0 <= it < 4
+// How large the grid's cells are and where its middle is, in micrometers.
+table Grid     | spacing: Int | origin: Int {
+  whole        | 1000         | 0
+  tenths       | 100          | 0
+  micrometers  | 1            | 0
+  uneven       | 12_345       | -7_007
+  at_the_limit | 300          | 999_999_400
+}
+
+// A point of a seam, in micrometers.
+data Mark { x: Int, y: Int, z: Int, is_corner: Bool }
+type Marks = List<Mark>
+
+const names: [Str; 6] = ["rib", "rib 1", "rib 10", "web", "Wébé 1-B", "1 rib"]
+type Which = Int where 0 <= it < 6
 type Step = pick(Which) | remove
 type Steps = List<Step> where it.size <= 12
 
 data Laid { which: Which, path: List<Mark>, is_reversed: Bool }
 
 fn micrometers(a: Mark, b: Mark) -> Int {
-  squared = ((b.x - a.x).pow(2) + (b.y - a.y).pow(2)) * 1_000_000
+  squared = (b.x - a.x).pow(2) + (b.y - a.y).pow(2) + (b.z - a.z).pow(2)
   ((4 * squared).isqrt() + 1) / 2
 }
 
 fn in_millimeters(amount: Int) -> Text { "{amount / 1000}.{(amount % 1000).zero_pad(3)} mm" }
+
+// In millimeters, with no more places than it needs.
+fn coordinate(amount: Int) -> Text {
+  var digits = "{amount.abs() / 1000}.{(amount.abs() % 1000).zero_pad(3)}"
+  while digits.ends_with("0") { _ = digits.pop() }
+  "{if amount < 0 { "-" } else { "" }}{digits.trim_suffix(".")}"
+}
+
+fn coordinates(amounts: [Int], between: Str) -> Text {
+  amounts.map(amount => coordinate(amount)).join(between)
+}
+
+fn travel_line(from: Mark, to: Mark) -> Text {
+  offset = coordinates([to.x - from.x, to.y - from.y, to.z - from.z], ", ")
+  "travel {in_millimeters(micrometers(from, to))} by ({offset})"
+}
 
 fn end_of(path: [Mark]) -> Mark { path[path.size - 1] }
 
@@ -48,40 +77,60 @@ fn lay(which: Which, marks: [Mark], earlier: [Laid]) -> Laid {
   }) else panic("there are two ways")
 }
 
-fn expected_report(order: [Laid]) -> Text {
-  var text = "", total = 0
-  for index, laid in order {
-    path = laid.path
-    if index > 0 {
-      (from, to) = (end_of(order[index - 1].path), path[0])
-      total += micrometers(from, to)
-      text.add(
-        "travel {in_millimeters(micrometers(from, to))} by ({to.x - from.x}, {to.y - from.y}, 0)\n"
-      )
-    }
-
-    var length = 0
-    for i in 1..path.size { length += micrometers(path[i - 1], path[i]) }
-    direction = if laid.is_reversed { "reversed" } else { "as drawn" }
-    tab = if stops_on_corner(path) and stops_on_corner(path.reversed()) {
-      ", needs a run-off tab"
-    } else {
-      ""
-    }
-
-    text.add("{index + 1}. {names[laid.which]}: {direction}, {in_millimeters(length)} long{tab}\n")
-    for mark in path { text.add("  {mark.x} {mark.y} 0\n") }
-  }
-
-  text + "Total travel {in_millimeters(total)}\n"
+fn Laid.direction(self) -> Str {
+  if @is_reversed { "reversed" } else { "as drawn" }
 }
 
-fn drawing_text(seams: [Marks]) -> Text {
+fn Laid.needs_tab(self) -> Bool { stops_on_corner(@path) and stops_on_corner(@path.reversed()) }
+
+fn Laid.length(self) -> Text {
+  var length = 0
+  for i in 1..@path.size { length += micrometers(@path[i - 1], @path[i]) }
+  "{in_millimeters(length)} long"
+}
+
+fn total_line(order: [Laid]) -> Text {
+  var total = 0
+  for i in 1..order.size {
+    total += micrometers(end_of(order[i - 1].path), order[i].path[0])
+  }
+
+  "Total travel {in_millimeters(total)}"
+}
+
+fn expected_report(order: [Laid]) -> Text {
+  var text = ""
+  for index, laid in order {
+    if index > 0 {
+      text.add("{travel_line(end_of(order[index - 1].path), laid.path[0])}\n")
+    }
+
+    tab = if laid.needs_tab() { ", needs a run-off tab" } else { "" }
+    text.add("{index + 1}. {names[laid.which]}: {laid.direction()}, {laid.length()}{tab}\n")
+    for mark in laid.path { text.add("  {coordinates([mark.x, mark.y, mark.z], " ")}\n") }
+  }
+
+  text + "{total_line(order)}\n"
+}
+
+fn on_grid(spots: [Spot], grid: Grid, is_flat: Bool) -> Marks {
+  spots.map(spot => Mark {
+    x: grid.origin + spot.x * grid.spacing,
+    y: -grid.origin + spot.y * grid.spacing,
+    z: if is_flat { 0 } else { grid.origin + spot.z * grid.spacing },
+    is_corner: spot.is_corner,
+  })
+}
+
+fn drawing_text(seams: [Marks], is_flat: Bool) -> Text {
   var text = ""
   for which, marks in seams {
     text.add("seam {names[which]}\n")
-    for mark in marks {
-      text.add("{mark.x} {mark.y} {if mark.is_corner { "corner" } else { "" }}\n")
+    for index, mark in marks {
+      if index == which { text.add("\n  # 1 1 corner\r\n") }
+
+      place: List<Int> = if is_flat { [mark.x, mark.y] } else { [mark.x, mark.y, mark.z] }
+      text.add("{coordinates(place, " ")} {if mark.is_corner { "corner" } else { "" }}\n")
     }
   }
 
@@ -90,20 +139,30 @@ fn drawing_text(seams: [Marks]) -> Text {
 
 fn goes_nowhere(marks: [Mark]) -> Bool { marks.all(mark => micrometers(mark, marks[0]) == 0) }
 
+// Seams that go nowhere are generated often, so they're given a detour and the session goes ahead.
 fn with_detour(marks: Marks) -> Marks {
-  detour = Mark { x: if marks[0].x == 0 { 1 } else { 0 }, y: marks[0].y, is_corner: false }
+  if not goes_nowhere(marks) { return marks }
+  detour = Mark { ..marks[0], x: marks[0].x - 1000, is_corner: false }
   [marks[0], detour, marks[1]]
 }
 
-test "a session gives the order that the model does" (drawn: [Marks; 4], steps: Steps) {
+test "a session gives the order that the model does" (
+  spots: [Spots; 6],
+  grid: Grid,
+  is_flat: Bool,
+  steps: Steps,
+) {
+  drawn = spots.map(seam => on_grid(seam, grid, is_flat))
   if drawn.any(marks => goes_nowhere(marks)) {
-    expect drawing.parse(drawing_text(drawn)) fails drawing.Mistake { problem: :too_short, .. }
+    expect drawing.parse(drawing_text(drawn, is_flat)) fails drawing.Mistake {
+      problem: :too_short,
+      ..,
+    }
   }
 
-  // Such seams are generated often, so they're given a detour and the session goes ahead.
-  seams = drawn.map(marks => if goes_nowhere(marks) { with_detour(marks) } else { marks })
-
-  var picker = Picker(drawing.parse(drawing_text(seams))), session = ui.Session.new((80, 24))
+  seams = drawn.map(marks => with_detour(marks))
+  var picker = Picker(drawing.parse(drawing_text(seams, is_flat)))
+  var session = ui.Session.new((80, 24))
   var order = List<Laid>()
   for step in steps {
     match step {
@@ -121,7 +180,6 @@ test "a session gives the order that the model does" (drawn: [Marks; 4], steps: 
   }
 
   frame = session.render((edit provider) => with ui.View = edit provider { view.show(edit picker) })
-  expected = expected_report(order)
-  expect report.text(picker.order) == expected
-  expect frame.text().contains(expected.lines().last() else panic("there's a total"))
+  expect report.text(picker.order) == expected_report(order)
+  expect frame.text().contains(total_line(order))
 }
