@@ -1,9 +1,12 @@
 // Compares whole sessions, from the drawing's text through the keys to the printed order, with a
 // plain model that shares no code with the program.
+import random
 import extra/term_ui as ui
+import extra/tui
 import ./drawing
 import ./picker { Picker }
 import ./report
+import ./spelling
 import ./view
 
 // A small grid makes ties, closed seams and shared ends common.
@@ -166,7 +169,7 @@ test "a session gives the order that the model does" (
   var order = List<Laid>()
   for step in steps {
     match step {
-      // Typing a used name could match another seam, and the model doesn't rank.
+      // A used name could match another seam. The next test covers that.
       :pick(which) if order.any(laid => laid.which == which) => continue
       :pick(which) => {
         session.send_keys("{names[which]}\r")
@@ -182,4 +185,145 @@ test "a session gives the order that the model does" (
   frame = session.render((edit provider) => with ui.View = edit provider { view.show(edit picker) })
   expect report.text(picker.order) == expected_report(order)
   expect frame.text().contains(total_line(order))
+}
+
+// What the programmer sees, read back from the screen.
+data Sight {
+  offered: List<Text>,
+  lit: List<Text>,
+  highlighted: Text,
+  order: List<Text>,
+  next: Text,
+}
+
+fn look(frame: tui.Frame) -> Sight {
+  lines = frame.text().lines()
+  panes = lines[1..lines.size - 3].map(line => line.split_text("│").map(cell => cell.trim()))
+  listed = panes[2..].map(row => Text(row[1]))
+  offered = listed.filter(name => names.has(name))
+  lit = frame.runs()[3..3 + offered.size]
+    .map(row => row.filter(run => run.style.underline).map(run => run.text).join(""))
+  order =
+    panes.map(row => Text(row[3])).filter(line => not line.is_empty() and not line.starts_with("─"))
+  highlighted = ui.highlighted_text(frame).trim()
+  Sight { offered, lit, highlighted, order, next: lines[lines.size - 2] }
+}
+
+// The model doesn't rank, so it takes the order of the matches from the screen, once that's
+// checked.
+type Model { seams: List<Marks>, order: List<Laid> = [], typed: Text = "", row: Size = 0 }
+
+fn Model.next_weld(self, offered: [Text]) -> Laid? {
+  name = try offered.get(@row)
+  which = names.find(name) else panic("only names are offered")
+  lay(which, @seams[which], @order)
+}
+
+fn Model.retype(edit self, take typed: Text) { (@typed, @row) = (typed, 0) }
+
+fn Model.press(edit self, keys: Str, offered: [Text]) {
+  match keys {
+    "\r" => if @next_weld(offered) is some(laid) {
+      @order.push(laid)
+      @retype("")
+    }
+    "\x7f" => {
+      var typed = copy @typed
+      if typed.pop() is none { _ = @order.pop() }
+      @retype(typed)
+    }
+    "\x1b" => @retype("")
+    "\x1b[A" => @row = max(@row - 1, 0)
+    "\x1b[B" => if @row + 1 < offered.size { @row += 1 }
+    else => @retype(@typed + keys)
+  }
+}
+
+fn Model.order_pane(self) -> List<Text> {
+  var lines = List<Text>()
+  for index, laid in @order {
+    if index > 0 {
+      lines.push(travel_line(end_of(@order[index - 1].path), laid.path[0]))
+    }
+
+    ends = [laid.path[0], end_of(laid.path)].map(end => coordinates([end.x, end.y, end.z], ", "))
+    lines.push("{index + 1}. {names[laid.which]}")
+    lines.push("{laid.direction()}, {laid.length()}")
+    lines.push("({ends[0]}) → ({ends[1]})")
+    if laid.needs_tab() { lines.push("needs a run-off tab") }
+  }
+
+  lines + [total_line(@order)]
+}
+
+fn Model.preview_line(self, offered: [Text]) -> Text {
+  laid = @next_weld(offered) else return ""
+  var line = "Next: {names[laid.which]}, {laid.direction()}"
+  if laid.needs_tab() { line.add(", needs a run-off tab") }
+  if @order.last() is some(last) {
+    line.add(", travel {in_millimeters(micrometers(end_of(last.path), laid.path[0]))}")
+  }
+
+  line
+}
+
+fn Model.check(self, sight: Sight) {
+  left = names.filter(name => not @order.any(laid => names[laid.which] == name))
+  wanted = left.filter(name => spelling.matches(name, @typed))
+  expect sight.offered.sorted() == wanted.map(name => Text(name)).sorted()
+  if @typed.is_blank() { expect sight.offered == left.map(name => Text(name)) }
+  if left.first_where(name => spelling.spelled(name) == spelling.spelled(@typed)) is some(name) {
+    expect sight.offered[0] == name
+  }
+
+  letters = @typed.replace(" ", "").char_count()
+  expect sight.lit.all(lit => spelling.matches(lit, @typed) and lit.char_count() <= letters)
+  expect sight.highlighted == (sight.offered.get(@row) else "")
+  expect sight.order == @order_pane()
+  expect sight.next == @preview_line(sight.offered)
+}
+
+fn random_seam(edit rng: random.Rng, grid: Grid) -> Marks {
+  var spots = List<Spot>()
+  for _ in 0..rng.between(2, 4) {
+    (x, y, z) = (rng.between(-1, 1), rng.between(-2, 2), rng.between(0, 1))
+    spots.push(Spot { x, y, z, is_corner: rng.chance(0.4) })
+  }
+
+  with_detour(on_grid(spots, grid, false))
+}
+
+// Enter and Esc come often, so that the order gets long and the letters usually match something.
+fn random_keys(edit rng: random.Rng) -> Str {
+  match rng.below(12) {
+    0..=2 => "\r"
+    3..=4 => "\x7f"
+    5 => "\x1b"
+    6 => "\x1b[A"
+    7..=8 => "\x1b[B"
+    9 => names[rng.below(names.size)]
+    else => ["r", "B", "1", "0", "é", " ", "ri", "wb"][rng.below(8)]
+  }
+}
+
+test "after each key, the screen shows what the model does" (seed: u64, grid: Grid) {
+  set_time_limit(120s)
+
+  var rng = random.new(seed), seams = List<Marks>()
+  for _ in names { seams.push(random_seam(edit rng, grid)) }
+
+  var picker = Picker(drawing.parse(drawing_text(seams, false))), model = Model { seams }
+  var session = ui.Session.new((120, 38))
+  for _ in 0..30 {
+    sight = look(session.render((edit provider) => with ui.View = edit provider {
+      view.show(edit picker)
+    }))
+
+    model.check(sight)
+    expect report.text(picker.order) == expected_report(model.order)
+
+    keys = random_keys(edit rng)
+    session.send_keys(keys)
+    model.press(keys, sight.offered)
+  }
 }
