@@ -53,12 +53,14 @@ fn print_order(picker: Picker) -> u8 {
 }
 
 fn main() -> u8 {
-  // An order that was abandoned is never printed, and a finished one is unless the exit code says
-  // so.
+  // An abandoned order is never printed, and a finished one is printed if the exit code is 0.
   claim before report.text(_) { run_on_screen returned :quit }
   claim if result == 0 {
     after run_on_screen(_) returned :quit { print_order returned 0 }
   }
+
+  // Apart from --help, there's no other way to succeed.
+  claim if result == 0 { print_order returned 0 or cli.report called }
 
   options = cli.read<Options>("seam-order") catch e { return cli.report(e) }
   text = io.read_text(options.drawing.path()) catch e { return io.report(1, "seam-order: {e}") }
