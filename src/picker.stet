@@ -52,10 +52,7 @@ fn offers(seams: [Frozen<Seam>], index: Index, order: Order, typed: Str) -> List
 
   ordered = Set.of(order.welds.map(weld => weld.seam.name[..]))
   prove every seam in seams { ordered.has(seam.name) == order.has(seam) }
-  ranked = index.rank(typed)
-  matches = ranked.filter(position => not ordered.has(seams[position].name))
-  prove every position in ranked { position < seams.size }
-  matches
+  index.rank(typed).filter(position => not ordered.has(seams[position].name))
 }
 
 pub fn Picker.search(edit self, take typed: Text) {

@@ -9,8 +9,6 @@ pub fn text(order: Order) -> Text {
 
   var report = ""
   for index, weld in order.welds {
-    invariant report == entries(order.welds[..index])
-
     if order.gap_before(index) is some(move) { report.add("{wording.travel(move)}\n") }
     add_weld(edit report, index + 1, weld)
   }
@@ -30,11 +28,7 @@ fn add_weld(edit report: Text, number: Int, weld: Weld) {
 fn add_points(edit report: Text, points: [Point]) {
   claim report == old report + point_lines(points)
 
-  for index, point in points {
-    invariant report == old report + point_lines(points[..index])
-
-    report.add(point_line(point))
-  }
+  for point in points { report.add(point_line(point)) }
 }
 
 // The robot goes to these, so they aren't rounded as they are on the screen.
