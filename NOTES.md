@@ -19,6 +19,9 @@
    a corner without warning.
 5. The travel total equals the sum of the gaps between each seam's stop and the next seam's start.
 6. Adding or removing the last seam leaves the seams before it as they were.
+7. A seam has just the points and corner marks of its lines in the drawing.
+8. A seam that's in the order is never on offer, and Enter appends the one that's highlighted.
+9. The printed order calls a seam reversed exactly when it lists its points backwards.
 
 ## Other rules
 - A drawing is UTF-8 text with at least one seam, and a seam has at least two different points.

@@ -46,25 +46,65 @@ is refused, with the number of the line.
 | Ctrl-C | Leave without printing it |
 
 ## What's proved
-- No seam's name is in the order twice, and the order accepts any seam that isn't in it yet.
-- Appending a seam, or removing the last one, leaves the seams before it as they were.
+**The drawing**
+- If a drawing is accepted, its seams are those of the text, in the same order. Each has the name on
+  its `seam` line, and just the points and corner marks on the lines below that.
+- No two of its seams have the same name.
+
+**The order**
+- No seam is in the order twice, and every seam in it is one of the drawing's.
+- A seam that's in the order is never on offer, and any other that the search finds is. The number
+  of seams left is the number that aren't in the order.
+- Enter appends the selected match, if there's any match. Backspace with nothing typed removes the
+  last seam. Both leave the seams before it as they were, and no other key changes the order.
+
+**Directions**
 - A seam's path is its points as drawn or exactly reversed, and is the same length either way.
 - The arc never stops on one of the seam's marked corners while its other end isn't one.
 - A seam is flagged for a run-off tab exactly when both its ends are corners, and any seam that
   stops on one of its corners is flagged.
+- If the corners leave a choice, a seam starts at the end that's nearer to the stop of the seam
+  before it. On a tie, and for the first seam, it runs as drawn.
+
+**Distances**
+- A distance is the straight line between two points, worked out in floats and rounded to 0.001 mm.
+  A move of 0.001 mm or more along any axis never counts as 0.
+- A gap's offset is the next seam's start minus the last one's stop.
 - The travel total is the sum of the distances from each seam's stop to the next seam's start.
 
+**The printed order**
+- It has each seam of the order once, in turn, with the gap before it, and ends with the total.
+- It says `reversed` exactly when the points below are the drawn ones backwards, and asks for a
+  run-off tab exactly when the first and last of them are both corners.
+- It's only printed once the screen has been left normally, and Ctrl-D is the only key that asks
+  for that. If the exit code is then 0, all of it was written, with a warning if it leaves seams out.
+
+These are about what the program does when it doesn't crash or hang, and they take Stet's libraries
+as given.
+
 ## What's only tested
-The proofs take the distance between two points as given, so its value is only tested. So are
-reading the drawing, ranking and lighting the matches, the keys, and the text that's shown and
-printed. Whole sessions are compared with a plain model, and the built program is run on a drawing
-of 100,000 seams. A coordinate's range is checked as it's read.
+- **Which drawings are accepted,** and the line number of a mistake. So is which names count as the
+  same, beyond identical ones.
+- **Which names match, their ranking and their lit letters.** These are compared with a plain model
+  on random names, though the ranking relies on the matching library's scores.
+- **The screen,** including that the highlighted row is the selected match, and how typing, the
+  arrows and Esc work. It's compared with a plain model after every key of random sessions, on
+  drawings of six seams. Scrolling has a few fixed examples.
+- **How a printed point or gap is written,** such as its digits and the order of X, Y and Z.
+- **The wiring in main:** that the file is what's read, that keys reach the program, that the order
+  on the screen is the one that's printed, and the exit codes for failures, Ctrl-C and signals.
+- **Size.** The built program is run on a drawing of 100,000 seams.
+
+## What's checked as it runs
+A coordinate's range is checked as it's read, and a seam has to have two different points. The
+limits in package.stet let the program read only the drawing, and write no file.
 
 ## The code
 | File in src/ | What it has |
 |-|-|
 | geometry.stet | Points, gaps and lengths |
 | seam.stet, drawing.stet | A seam as it's drawn, and reading the file |
+| sketch.stet | What a drawing's lines mean, for the proof about reading it |
 | weld.stet, order.stet | A seam's direction, and the order with its travel |
 | search.stet, picker.stet | Ranking names, and the state of the interface |
 | view.stet, report.stet, wording.stet | The screen and its keys, and the printed order |
