@@ -77,7 +77,8 @@ is refused, with the number of the line.
 - It says `reversed` exactly when the points below are the drawn ones backwards, and asks for a
   run-off tab exactly when the first and last of them are both corners.
 - It's only printed once the screen has been left normally, and Ctrl-D is the only key that asks
-  for that. If the exit code is then 0, all of it was written, with a warning if it leaves seams out.
+  for that. If the exit code is then 0, all of it was written, with a warning if it leaves seams
+  out.
 
 These are about what the program does when it doesn't crash or hang, and they take Stet's libraries
 as given.

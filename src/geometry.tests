@@ -1,4 +1,3 @@
-import arrays
 import ./fixtures { at }
 
 test "a distance is a straight line in three dimensions" {
@@ -28,12 +27,14 @@ test "a distance agrees with exact arithmetic" (a: [i16; 3], b: [i16; 3]) {
 // Up to half a meter, in micrometers.
 type Fine = Int where -500_000 <= it <= 500_000
 
+fn offset_from(origin: F64, micrometers: [Fine]) -> Point {
+  place = micrometers.map(amount => origin + F64(amount) / 1000.0)
+  at(place[0], place[1], place[2])
+}
+
 test "so does one between fractions, even far from the origin" (a: [Fine; 3], b: [Fine; 3]) {
   origin = each(0.0, 999_000.0)
-  [from, to] = arrays.map([a, b], place => {
-    [x, y, z] = arrays.map(place, micrometers => origin + F64(micrometers) / 1000.0)
-    at(x, y, z)
-  })
+  (from, to) = (offset_from(origin, a), offset_from(origin, b))
 
   // A distance that's within the floats' error of a half may round either way.
   exact = F64([0, 1, 2].sum(axis => (b[axis] - a[axis]).pow(2))).sqrt()
