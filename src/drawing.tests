@@ -33,7 +33,7 @@ test "names that differ only in their spaces are refused" {
 }
 
 test "a seam that goes nowhere is refused at its name" {
-  points = each("", "1 1\n", "1 1\n1 1 corner\n")
+  points = each("", "1 1\n", "1 1\n1 1 corner\n", "0.3 1\n0.30000000000000004 1\n")
   expect mistake_in("\nseam a\n{points}") == (2, :too_short)
   expect mistake_in("\nseam a\n{points}seam b\n0 0\n1 1") == (2, :too_short)
 }

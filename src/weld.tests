@@ -34,3 +34,17 @@ test "a seam doesn't stop where it has already turned a corner" {
   weld = Weld(seam_of("loop", "0 0, 5 0 corner, 9 0, 9 9, 5 0"), none)
   expect weld.stop() == at(0, 0) and not weld.needs_run_off_tab()
 }
+
+test "an end is on a corner even if the drawing has a rounding error there" {
+  // This closes where a sine and a cosine put it.
+  boss = seam_of("boss", "50 0 corner, 0 50 corner, -50 0 corner, 50 -1.2246467991473532e-14")
+  expect Weld(boss, none).needs_run_off_tab()
+
+  weld = Weld(seam_of("loop", "0 0, 0.3 0 corner, 9 0, 9 9, 0.30000000000000004 0"), none)
+  expect weld.stop() == at(0, 0) and not weld.needs_run_off_tab()
+}
+
+test "an end that's a micrometer from a corner isn't on it" {
+  weld = Weld(seam_of("boss", "0 0 corner, 9 0, 9 9, 0.001 0"), none)
+  expect weld.stop() == at(0.001, 0) and not weld.needs_run_off_tab()
+}
