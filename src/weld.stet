@@ -47,8 +47,11 @@ pub fn Weld.path(self) -> List<Point> {
   claim micrometers_along(result) == @seam.length.units
   claim identical(result[0], @start()) and identical(result[result.size - 1], @stop())
 
-  // No crater lands on a corner without warning.
+  // No crater lands on a corner without warning, or too near one to measure the difference.
   claim if @seam.corners.has(result[result.size - 1]) { @needs_run_off_tab() }
+  claim every corner in @seam.corners {
+    distance(corner, result[result.size - 1]) > 0 or @needs_run_off_tab()
+  }
 
   proof reversing_keeps_length(@seam.points)
   if @is_reversed { @seam.points.reversed() } else { @seam.points }
