@@ -28,6 +28,7 @@
 - Names have to differ by more than case or spacing, and can't have control characters. Any run of
   spaces counts as one, even of no-break spaces, but `rib 1` and `rib1` are different names.
 - A coordinate is between -1,000,000 and 1,000,000 mm, so that no distance overflows.
+- Two points are the same place if the distance between them rounds to 0.000 mm.
 - A place that's marked once in a seam is a corner wherever that seam passes it. So a closed seam
   that's marked at one end has a corner at both.
 - Each leg of a seam, and each gap, is a straight line that's rounded to 0.001 mm before it's added

@@ -1,5 +1,5 @@
 // Reads a drawing's text. README.md describes the format.
-import ./geometry { Point, Vector }
+import ./geometry { Point, Vector, is_same_place }
 import ./seam { Seam, name_key }
 import ./sketch { Sketch, sketch_of, sketches_in, place_in, with_point }
 
@@ -119,7 +119,7 @@ fn Reader.end_seam(edit self) {
   }
 
   Draft { line_number, name, points, corners } = @draft.take() else return
-  if points.size < 2 or points.all(point => point == points[0]) {
+  if points.size < 2 or points.all(point => is_same_place(point, points[0])) {
     fail Mistake { line_number, problem: :too_short }
   }
 

@@ -39,6 +39,14 @@ spec fn apart(a: F64, b: F64) -> F64 { max(a, b) - min(a, b) }
 
 fn Vector.norm(self) -> F64 { (@x * @x + @y * @y + @z * @z).sqrt() }
 
+// A computed coordinate is often off in its last digits, so places aren't compared with ==.
+pub fn is_same_place(a: Point, b: Point) -> Bool {
+  claim if a == b { result }
+
+  prove if a == b { straight_line(a, b) == 0.0 }
+  distance(a, b) == 0
+}
+
 // A move of the torch with the arc off.
 pub data Gap { offset: Vector, length: Millimeters }
 

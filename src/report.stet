@@ -54,7 +54,7 @@ spec fn entry(number: Int, weld: Weld) -> [u8] {
     ("as drawn", seam.points)
   }
 
-  has_two_corners = seam.corners.has(points[0]) and seam.corners.has(points[points.size - 1])
+  has_two_corners = seam.has_corner_at(points[0]) and seam.has_corner_at(points[points.size - 1])
   "{number}. {seam.name}: {word}, {seam.length} mm long"
     + (if has_two_corners { ", needs a run-off tab\n" } else { "\n" })
     + point_lines(points)

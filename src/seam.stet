@@ -1,6 +1,6 @@
 // A seam as it's drawn.
 import unicode
-import ./geometry { Millimeters, Point, chain_length, micrometers_along }
+import ./geometry { Millimeters, Point, chain_length, distance, is_same_place, micrometers_along }
 
 pub type Chain = List<Point> where it.size >= 2
 
@@ -23,7 +23,12 @@ pub fn Seam.first(self) -> Point { @points[0] }
 
 pub fn Seam.last(self) -> Point { @points[@points.size - 1] }
 
-pub fn Seam.has_corner_at(self, place: Point) -> Bool { @corners.has(place) }
+pub fn Seam.has_corner_at(self, place: Point) -> Bool {
+  claim result == any corner in @corners { distance(corner, place) == 0 }
+  claim if @corners.has(place) { result }
+
+  @corners.any(corner => is_same_place(corner, place))
+}
 
 // Names count as the same if they differ only in case, or in the kind or number of spaces in a gap.
 pub fn name_key(name: Str) -> Text { unicode.name_key(unicode.words(name).join(" ")) }

@@ -4,7 +4,7 @@ import ./seam { Seam }
 
 pub type Weld { pub readonly seam: Frozen<Seam>, pub readonly is_reversed: Bool }
   // The arc never stops on a corner while the seam's other end isn't one.
-  claim if @seam.corners.has(@stop()) { @seam.corners.has(@start()) }
+  claim if @seam.has_corner_at(@stop()) { @seam.has_corner_at(@start()) }
 
 // `torch` is where the last weld stopped, if there was one.
 pub fn Weld.new(take seam: Frozen<Seam>, torch: Point?) -> Weld {
@@ -24,7 +24,7 @@ pub fn Weld.new(take seam: Frozen<Seam>, torch: Point?) -> Weld {
 // When the corners leave a choice, the torch goes to the nearer end. On a tie, or with no earlier
 // weld, the seam runs as drawn.
 pub spec fn starts_at_nearer_end(weld: Weld, torch: Point?) -> Bool {
-  if weld.seam.corners.has(weld.start()) != weld.seam.corners.has(weld.stop()) { return true }
+  if weld.seam.has_corner_at(weld.start()) != weld.seam.has_corner_at(weld.stop()) { return true }
   from = torch else return not weld.is_reversed
   if weld.is_reversed {
     distance(from, weld.start()) < distance(from, weld.stop())
@@ -59,8 +59,8 @@ pub fn Weld.path(self) -> List<Point> {
 
 pub fn Weld.needs_run_off_tab(self) -> Bool {
   claim result
-    == (@seam.corners.has(@seam.points[0])
-      and @seam.corners.has(@seam.points[@seam.points.size - 1]))
+    == (@seam.has_corner_at(@seam.points[0])
+      and @seam.has_corner_at(@seam.points[@seam.points.size - 1]))
 
   @seam.has_corner_at(@stop())
 }
