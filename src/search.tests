@@ -113,3 +113,10 @@ test "the lit letters spell what was typed, and no more" (seed: u64) {
     expect lit.bytes.all(letter => wanted.has(letter))
   }
 }
+
+test "case doesn't matter where a letter's capital is two letters" {
+  expect ranked(["Stossblech 1", "Stoß 1"], each("STOSS 1", "stoss 1", "stoß 1"))[0] == "Stoß 1"
+  expect ranked(["Stoßblech 1", "STOSS 1"], "stoß 1")[0] == "STOSS 1"
+  expect ranked(["Steg", "T-Stoß"], "OSS") == ["T-Stoß"]
+  expect matched_offsets("Fuß 1", "USS1") == [1, 2, 5]
+}
