@@ -120,3 +120,37 @@ test "case doesn't matter where a letter's capital is two letters" {
   expect ranked(["Steg", "T-Stoß"], "OSS") == ["T-Stoß"]
   expect matched_offsets("Fuß 1", "USS1") == [1, 2, 5]
 }
+
+// Every letter that has another case, or another way to be encoded with its accents.
+fn variable_letters() -> List<Text> {
+  var found = List<Text>()
+  for code in 0..0x20000 {
+    char = Char.of(u32(code)) else continue
+    text = "{char}"
+    if unicode.is_letter(char) and spellings_of(text).any(other => other != text) {
+      found.push(text)
+    }
+  }
+
+  found
+}
+
+fn spellings_of(text: Str) -> [Text; 4] {
+  [unicode.upper(text), unicode.lower(text), unicode.fold_full(text), unicode.nfd(text)]
+}
+
+test "any letter is found and lit in each of its spellings, and the other way around" {
+  var missed = List<Text>()
+  for letter in variable_letters() {
+    for other in spellings_of(letter) {
+      for (written, typed) in [(letter[..], other[..]), (other[..], letter[..])] {
+        name = "1{written}2"
+        if ranked([name], "1{typed}2").is_empty() or not matched_offsets(name, "1{typed}2").has(1) {
+          missed.push("{written} by {typed}")
+        }
+      }
+    }
+  }
+
+  expect missed.is_empty()
+}
