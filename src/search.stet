@@ -6,7 +6,7 @@ import ./seam { name_key }
 
 pub type Index { names: List<Text>, position_by_key: Map<Text, Size> }
 
-pub fn Index.new(take names: List<Text>) -> Index {
+pub fn Index.new(names: [Text]) -> Index {
   var position_by_key = Map<Text, Size>()
   for position, name in names { position_by_key[name_key(name)] = position }
 
@@ -17,7 +17,7 @@ pub fn Index.new(take names: List<Text>) -> Index {
     }
   }
 
-  Index { names, position_by_key }
+  Index { names: names.map(name => spell_out(name).text), position_by_key }
 }
 
 // Returns the positions of the names that match, the best first.
@@ -38,7 +38,33 @@ fn Index.named_in_full(self, typed: Str) -> Size? {
 }
 
 // Returns the byte offsets of the characters in `name` that matched.
-pub fn matched_offsets(name: Str, typed: Str) -> List<Size> { query(typed).match_offsets(name) }
+pub fn matched_offsets(name: Str, typed: Str) -> List<Size> {
+  spelling = spell_out(name)
+  var offsets = query(typed).match_offsets(spelling.text).map(offset => spelling.origins[offset])
+  offsets.dedup()
+  offsets
+}
 
 // A capital would make the query match by case, which never tells two seams apart.
-fn query(typed: Str) -> fuzzy.Query { fuzzy.query(unicode.lower(typed)) }
+fn query(typed: Str) -> fuzzy.Query { fuzzy.query(unicode.lower(spell_out(typed).text)) }
+
+// For each byte of `text`, `origins` has the offset of the character that it came from.
+type Spelling { text: Text = "", origins: List<Size> = [] }
+
+// The matcher compares a letter at a time, so one such as ß, whose capital is SS, is written out.
+// Other letters keep their case, since a capital inside a name ranks as the start of a word.
+fn spell_out(written: Str) -> Spelling {
+  var spelling = Spelling {}
+  for (offset, char) in unicode.char_indices(written) {
+    letter = written[offset..offset + char.utf8_size()]
+    if letter.is_ascii() or unicode.fold_full(letter) == unicode.lower(letter) {
+      spelling.text.add(letter)
+    } else {
+      spelling.text.add(unicode.fold_full(letter))
+    }
+
+    spelling.origins.grow_to(spelling.text.size, offset)
+  }
+
+  spelling
+}

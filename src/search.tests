@@ -154,3 +154,8 @@ test "any letter is found and lit in each of its spellings, and the other way ar
 
   expect missed.is_empty()
 }
+
+test "a capital inside a name ranks as the start of a word" {
+  expect ranked(["webfront1", "WebFront2"], "wf")[0] == "WebFront2"
+  expect ranked(["ребролев1", "РеброЛев2"], "рл")[0] == "РеброЛев2"
+}
