@@ -159,3 +159,14 @@ test "a capital inside a name ranks as the start of a word" {
   expect ranked(["webfront1", "WebFront2"], "wf")[0] == "WebFront2"
   expect ranked(["ребролев1", "РеброЛев2"], "рл")[0] == "РеброЛев2"
 }
+
+test "any kind of space separates the typed words" {
+  for code in 0..0x10000 {
+    space = Char.of(u32(code)) else continue
+    if not space.is_space() { continue }
+
+    expect ranked(["rib\u{a0}10", "rib 1"], "rib{space}1") == ["rib 1", "rib\u{a0}10"]
+    expect ranked(["web", "lug"], "{space}") == ["web", "lug"]
+    expect matched_offsets("rib 1", "1{space}r") == [0, 4]
+  }
+}
