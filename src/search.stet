@@ -45,8 +45,11 @@ pub fn matched_offsets(name: Str, typed: Str) -> List<Size> {
   offsets
 }
 
-// A capital would make the query match by case, which never tells two seams apart.
-fn query(typed: Str) -> fuzzy.Query { fuzzy.query(unicode.lower(spell_out(typed).text)) }
+// The matcher only splits at plain spaces. And a capital would make it match by case, which never
+// tells two seams apart.
+fn query(typed: Str) -> fuzzy.Query {
+  fuzzy.query(unicode.lower(spell_out(unicode.words(typed).join(" ")).text))
+}
 
 // For each byte of `text`, `origins` has the offset of the character that it came from.
 type Spelling { text: Text = "", origins: List<Size> = [] }
