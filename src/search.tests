@@ -170,3 +170,13 @@ test "any kind of space separates the typed words" {
     expect matched_offsets("rib 1", "1{space}r") == [0, 4]
   }
 }
+
+test "every name that's typed in full but for its accents beats the other matches" {
+  names: List<Text> = ["côté 1 2", "côte 2 1", "côté 2 1"]
+  expect ranked(names, "cote 2 1") == ["côte 2 1", "côté 2 1", "côté 1 2"]
+  expect ranked(names, "côté 2 1") == ["côté 2 1", "côte 2 1", "côté 1 2"]
+}
+
+test "a name that's only an accent isn't taken as typed when nothing is" {
+  expect ranked(["web", "\u{301}"], "") == ["web", "\u{301}"]
+}
