@@ -180,3 +180,27 @@ test "every name that's typed in full but for its accents beats the other matche
 test "a name that's only an accent isn't taken as typed when nothing is" {
   expect ranked(["web", "\u{301}"], "") == ["web", "\u{301}"]
 }
+
+// These are short and have few letters, so many differ only in their accents or their words' order.
+fn similar_names(edit rng: random.Rng) -> List<Text> {
+  words = ["e", "é", "è", "b", "eb", "éb"]
+  var names: List<Text> = ["\u{301}"]
+  for _ in 0..30 {
+    names.push_unique(List.filled_by(rng.between(1, 3), _ => words[rng.below(6)]).join(" "))
+  }
+
+  rng.shuffle(edit names)
+  names
+}
+
+test "among similar names, the typed one is first, and next those with other accents" (seed: u64) {
+  var rng = random.new(seed)
+  names = similar_names(edit rng)
+  expect ranked(names, "") == names
+
+  for typed in names.filter(name => name != "\u{301}") {
+    found = ranked(names, typed)
+    alike = names.filter(name => plain(name.replace("è", "e")) == plain(typed.replace("è", "e")))
+    expect found[0] == typed and found[..alike.size].sorted() == alike.sorted()
+  }
+}
