@@ -33,9 +33,10 @@
   that's marked at one end has a corner at both.
 - Each leg of a seam, and each gap, is a straight line that's rounded to 0.001 mm before it's added
   up. So the figures on the screen add up exactly.
-- Matching ignores case and accents, and a space separates words that can match in any order. A name
-  that's typed in full comes first, even with extra spaces or other accents, unless those spell
-  another name. With nothing typed, the seams are in the drawing's order.
+- Matching ignores case and accents, so `SS` finds `ß`. Any kind of space separates words that can
+  match in any order. A name that's typed in full comes first, even with extra spaces, and next come
+  any that differ from what's typed only in accents. With nothing typed, the seams are in the
+  drawing's order.
 - The drawing is never changed, and nothing is saved. Only Ctrl-D prints the order, so Ctrl-C or a
   signal discards it.
 - An order that leaves seams out is still printed, with a warning on standard error, and exit code 0.

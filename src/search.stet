@@ -4,37 +4,34 @@ import unicode
 import extra/fuzzy
 import ./seam { name_key }
 
-pub type Index { names: List<Text>, position_by_key: Map<Text, Size> }
+pub type Index { names: List<Text>, keys: List<Keys> }
+
+// What a name, or what's typed, is compared by.
+type Keys { accented: Text, bare: Text }
+
+fn Keys.new(name: Str) -> Keys {
+  accented = name_key(name)
+  Keys { bare: text_search.fold(accented), accented }
+}
 
 pub fn Index.new(names: [Text]) -> Index {
-  var position_by_key = Map<Text, Size>()
-  for position, name in names { position_by_key[name_key(name)] = position }
-
-  // A name can be typed without its accents too, unless that spells another name.
-  for position, name in names {
-    if not name.is_ascii() {
-      _ = position_by_key.get_or_insert(text_search.fold(name_key(name)), position)
-    }
-  }
-
-  Index { names: names.map(name => spell_out(name).text), position_by_key }
+  Index { names: names.map(name => spell_out(name).text), keys: names.map(name => Keys(name)) }
 }
 
 // Returns the positions of the names that match, the best first.
 pub fn Index.rank(self, typed: Str) -> List<Size> {
   var ranked = query(typed).best_match_indexes(@names, @names.size)
+  wanted = Keys(typed)
+  if wanted.accented.is_empty() { return ranked }
 
-  // A query's words match in any order, so "rib 2 1" could otherwise lose to "rib 1 2".
-  if @named_in_full(typed) is some(exact) and ranked.find(exact) is some(place) {
-    ranked.insert(0, ranked.remove(place))
-  }
+  // A name that's typed in full comes first, and next any that differ from it only in accents. A
+  // query's words match in any order, so "rib 2 1" could otherwise lose to "rib 1 2".
+  ranked.sort_by_int(position => {
+    keys = @keys[position]
+    if keys.accented == wanted.accented { 0 } else if keys.bare == wanted.bare { 1 } else { 2 }
+  })
 
   ranked
-}
-
-fn Index.named_in_full(self, typed: Str) -> Size? {
-  key = name_key(typed)
-  @position_by_key.get(key) else @position_by_key.get(text_search.fold(key))
 }
 
 // Returns the byte offsets of the characters in `name` that matched.
