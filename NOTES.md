@@ -3,13 +3,25 @@
 ## Open questions
 - **Should Backspace remove a seam while letters are typed?** SPEC.md gives it one job, but a
   programmer who mistypes will press it to mend the typo. So it deletes a typed letter if there is
-  one, and otherwise removes the last seam.
+  one, and otherwise removes the last seam. If it's held, it runs on from the letters into the
+  order, and there's no undo.
 - **Is one seam's corner also a corner of another seam that ends there?** SPEC.md marks corners seam
-  by seam, so only a seam's own marks count, and the tool doesn't guess corners from angles.
+  by seam, so only a seam's own marks count, and the tool doesn't guess corners from angles. A seam
+  can therefore stop on another seam's corner with no flag, though it could have been reversed.
+- **How near to a corner is too near?** Only an end that's 0.000 mm from a mark is on it. So a
+  closed seam that misses its marked start by 0.01 mm stops there with no flag. A clearance, such as
+  a crater's width, would catch that.
 - **Which way does a seam run when the corners don't decide?** It starts at the end nearer to the
   last seam's stop. On a tie, and for the first seam, it runs as drawn.
 - **What does the robot's controller read?** SPEC.md names no format, so the finished order is
-  printed as plain text.
+  printed as plain text. Points aren't rounded, so a tiny one has an exponent, as in `-2.4e-15`.
+- **What should Enter do after the full name of a seam that's already in the order?** It appends the
+  best match that's left, so typing `rib 1` a second time appends `rib 10`. It could refuse.
+- **Should an order ever be lost without asking?** Ctrl-C, a closed terminal or a full disk at
+  Ctrl-D loses all of it. The tool could ask first, or save a draft.
+- **Should names be stricter?** All the rest of a `seam` line is the name, even a point or a `#`
+  remark. Two names that look the same are accepted if one has an invisible character, such as a
+  zero-width space.
 
 ## Rules that must always hold
 1. No seam is welded twice.
@@ -25,6 +37,7 @@
 
 ## Other rules
 - A drawing is UTF-8 text with at least one seam, and a seam has at least two different points.
+- A line ends with LF or CR LF. A CR by itself counts as a space, so it doesn't end a comment.
 - Names have to differ by more than case or spacing, and can't have control characters. Any run of
   spaces counts as one, even of no-break spaces, but `rib 1` and `rib1` are different names.
 - A coordinate is between -1,000,000 and 1,000,000 mm, so that no distance overflows.
