@@ -59,8 +59,10 @@ is refused, with the number of the line.
   last seam. Both leave the seams before it as they were, and no other key changes the order.
 
 **Directions**
+- An end counts as a corner exactly when it's 0.000 mm from one of that seam's own marks. Other
+  seams' corners don't count, and no clearance is kept around a corner.
 - A seam's path is its points as drawn or exactly reversed, and is the same length either way.
-- The arc never stops on one of the seam's marked corners while its other end isn't one.
+- The arc never stops on a corner while the seam's other end isn't one.
 - A seam is flagged for a run-off tab exactly when both its ends are corners, and any seam that
   stops on one of its corners is flagged.
 - If the corners leave a choice, a seam starts at the end that's nearer to the stop of the seam
@@ -87,7 +89,8 @@ as given.
 - **Which drawings are accepted,** and the line number of a mistake. So is which names count as the
   same, beyond identical ones.
 - **Which names match, their ranking and their lit letters.** These are compared with a plain model
-  on random names, though the ranking relies on the matching library's scores.
+  on random names, though the ranking relies on the matching library's scores. Every letter is
+  tried in each of its cases, and so is every kind of space.
 - **The screen,** including that the highlighted row is the selected match, and how typing, the
   arrows and Esc work. It's compared with a plain model after every key of random sessions, on
   drawings of six seams. Scrolling has a few fixed examples.
