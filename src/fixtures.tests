@@ -1,17 +1,31 @@
 // Helpers that the tests share.
+import extra/term_ui as ui
 import ./drawing
 import ./geometry { Point, Vector }
+import ./picker { Picker }
+import ./report
 import ./seam { Seam }
+import ./view
 
 pub fn at(x: F64, y: F64, z: F64 = 0.0) -> Point { Vector { x, y, z } }
 
 // Takes the lines of a drawing with commas between them, to keep a test's seams short.
-pub fn seam_of(name: Str, points: Str) -> Frozen<Seam> {
-  seams = drawing.parse("seam {name}\n{points.replace(",", "\n")}") catch mistake {
-    panic("the test's seam has a mistake: {mistake}")
+pub fn seams_of(lines: Str) -> List<Seam> {
+  drawing.parse(lines.replace(",", "\n")) catch mistake {
+    panic("the test's drawing has a mistake: {mistake}")
   }
+}
 
-  Frozen.of(seams[0])
+pub fn seam_of(name: Str, points: Str) -> Frozen<Seam> {
+  Frozen.of(seams_of("seam {name}, {points}")[0])
+}
+
+// The order that Ctrl-D would print after these keys.
+pub fn printed_after(lines: Str, keys: Str) -> Text {
+  var picker = Picker(seams_of(lines)), session = ui.Session.new((80, 24))
+  session.send_keys(keys)
+  _ = session.render((edit provider) => with ui.View = edit provider { view.show(edit picker) })
+  report.text(picker.order)
 }
 
 const bracket_text: Str = embed "../examples/bracket.seams"
