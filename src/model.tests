@@ -14,13 +14,17 @@ type Cell = Int where -2 <= it <= 2
 data Spot { x: Cell, y: Cell, z: Cell, is_corner: Bool }
 type Spots = List<Spot> where 2 <= it.size <= 6
 
-// How large the grid's cells are and where its middle is, in micrometers.
+// How large the grid's cells are and where its middle is, in micrometers. The last three have
+// diagonals that round to 0.999 or 1.000 mm, on either side of a corner's limit.
 table Grid     | spacing: Int | origin: Int {
   whole        | 1000         | 0
   tenths       | 100          | 0
   micrometers  | 1            | 0
   uneven       | 12_345       | -7_007
   at_the_limit | 300          | 999_999_400
+  thirds       | 333          | 0
+  cubes        | 577          | -500
+  squares      | 707          | 123_456
 }
 
 // A point of a seam, in micrometers.
@@ -32,7 +36,7 @@ type Which = Int where 0 <= it < 6
 type Step = pick(Which) | remove
 type Steps = List<Step> where it.size <= 12
 
-data Laid { which: Which, path: List<Mark>, is_reversed: Bool }
+data Laid { which: Which, path: List<Mark>, is_reversed: Bool, needs_tab: Bool }
 
 fn micrometers(a: Mark, b: Mark) -> Int {
   squared = (b.x - a.x).pow(2) + (b.y - a.y).pow(2) + (b.z - a.z).pow(2)
@@ -59,15 +63,17 @@ fn travel_line(from: Mark, to: Mark) -> Text {
 
 fn end_of(path: [Mark]) -> Mark { path[path.size - 1] }
 
-fn stops_on_corner(path: [Mark]) -> Bool {
-  path.any(mark => mark.is_corner and micrometers(mark, end_of(path)) == 0)
+fn stops_on_corner(path: [Mark], seams: [Marks]) -> Bool {
+  seams.any(marks => marks.any(mark => mark.is_corner and micrometers(mark, end_of(path)) < 1000))
 }
 
 // Tries both directions, and keeps the first that's best for the crater and then for the travel.
-fn lay(which: Which, marks: [Mark], earlier: [Laid]) -> Laid {
+fn lay(which: Which, seams: [Marks], earlier: [Laid]) -> Laid {
+  marks = seams[which]
+  needs_tab = stops_on_corner(marks, seams) and stops_on_corner(marks.reversed(), seams)
   ways = [
-    Laid { which, path: marks, is_reversed: false },
-    Laid { which, path: marks.reversed(), is_reversed: true },
+    Laid { which, path: marks, is_reversed: false, needs_tab },
+    Laid { which, path: marks.reversed(), is_reversed: true, needs_tab },
   ]
   ways.min_by(way => {
     travel = if earlier.last() is some(last) {
@@ -76,15 +82,13 @@ fn lay(which: Which, marks: [Mark], earlier: [Laid]) -> Laid {
       0
     }
 
-    (stops_on_corner(way.path), travel)
+    (stops_on_corner(way.path, seams), travel)
   }) else panic("there are two ways")
 }
 
 fn Laid.direction(self) -> Str {
   if @is_reversed { "reversed" } else { "as drawn" }
 }
-
-fn Laid.needs_tab(self) -> Bool { stops_on_corner(@path) and stops_on_corner(@path.reversed()) }
 
 fn Laid.length(self) -> Text {
   var length = 0
@@ -108,7 +112,7 @@ fn expected_report(order: [Laid]) -> Text {
       text.add("{travel_line(end_of(order[index - 1].path), laid.path[0])}\n")
     }
 
-    tab = if laid.needs_tab() { ", needs a run-off tab" } else { "" }
+    tab = if laid.needs_tab { ", needs a run-off tab" } else { "" }
     text.add("{index + 1}. {names[laid.which]}: {laid.direction()}, {laid.length()}{tab}\n")
     for mark in laid.path { text.add("  {coordinates([mark.x, mark.y, mark.z], " ")}\n") }
   }
@@ -173,7 +177,7 @@ test "a session gives the order that the model does" (
       :pick(which) if order.any(laid => laid.which == which) => continue
       :pick(which) => {
         session.send_keys("{names[which]}\r")
-        order.push(lay(which, seams[which], order))
+        order.push(lay(which, seams, order))
       }
       :remove => {
         session.send_keys("\x7f")
@@ -216,7 +220,7 @@ type Model { seams: List<Marks>, order: List<Laid> = [], typed: Text = "", row: 
 fn Model.next_weld(self, offered: [Text]) -> Laid? {
   name = try offered.get(@row)
   which = names.find(name) else panic("only names are offered")
-  lay(which, @seams[which], @order)
+  lay(which, @seams, @order)
 }
 
 fn Model.retype(edit self, take typed: Text) { (@typed, @row) = (typed, 0) }
@@ -250,7 +254,7 @@ fn Model.order_pane(self) -> List<Text> {
     lines.push("{index + 1}. {names[laid.which]}")
     lines.push("{laid.direction()}, {laid.length()}")
     lines.push("({ends[0]}) → ({ends[1]})")
-    if laid.needs_tab() { lines.push("needs a run-off tab") }
+    if laid.needs_tab { lines.push("needs a run-off tab") }
   }
 
   lines + [total_line(@order)]
@@ -259,7 +263,7 @@ fn Model.order_pane(self) -> List<Text> {
 fn Model.preview_line(self, offered: [Text]) -> Text {
   laid = @next_weld(offered) else return ""
   var line = "Next: {names[laid.which]}, {laid.direction()}"
-  if laid.needs_tab() { line.add(", needs a run-off tab") }
+  if laid.needs_tab { line.add(", needs a run-off tab") }
   if @order.last() is some(last) {
     line.add(", travel {in_millimeters(micrometers(end_of(last.path), laid.path[0]))}")
   }
@@ -284,10 +288,12 @@ fn Model.check(self, sight: Sight) {
 }
 
 fn random_seam(edit rng: random.Rng, grid: Grid) -> Marks {
+  // Half the seams have no marks, since otherwise most ends would be near one.
+  mark_chance = if rng.chance(0.5) { 0.4 } else { 0.0 }
   var spots = List<Spot>()
   for _ in 0..rng.between(2, 4) {
     (x, y, z) = (rng.between(-1, 1), rng.between(-2, 2), rng.between(0, 1))
-    spots.push(Spot { x, y, z, is_corner: rng.chance(0.4) })
+    spots.push(Spot { x, y, z, is_corner: rng.chance(mark_chance) })
   }
 
   with_detour(on_grid(spots, grid, false))

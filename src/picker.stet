@@ -1,5 +1,6 @@
 // The state of the interface, and what the programmer can do to it.
 import ./drawing { have_different_names }
+import ./geometry { Point, distance }
 import ./order { Order, differ_only_at_end }
 import ./seam { Seam }
 import ./search { Index }
@@ -27,9 +28,22 @@ pub type Picker {
     any seam in @seams { identical(seam, weld.seam) }
   }
   claim @seams.count(seam => not @order.has(seam)) == @seams.size - @order.welds.size
+  // No crater lands near any mark of the drawing, unless the seam's other end is near one too.
+  // Then, and only then, the seam is flagged.
+  claim every weld in @order.welds {
+    is_near_a_mark(@seams, weld.stop()) == weld.needs_run_off_tab()
+      and weld.needs_run_off_tab()
+        == (is_near_a_mark(@seams, weld.start()) and is_near_a_mark(@seams, weld.stop()))
+  }
   claim every method {
     identical(@seams, old @seams) and differ_only_at_end(old @order.welds, @order.welds)
   }
+
+spec fn is_near_a_mark(seams: [Frozen<Seam>], place: Point) -> Bool {
+  any seam in seams {
+    any mark in seam.corners { distance(mark, place).units < 1000 }
+  }
+}
 
 pub fn Picker.new(take seams: List<Seam>) -> Picker {
   proved require have_different_names(seams)
