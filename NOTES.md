@@ -5,12 +5,6 @@
   programmer who mistypes will press it to mend the typo. So it deletes a typed letter if there is
   one, and otherwise removes the last seam. If it's held, it runs on from the letters into the
   order, and there's no undo.
-- **Is one seam's corner also a corner of another seam that ends there?** SPEC.md marks corners seam
-  by seam, so only a seam's own marks count, and the tool doesn't guess corners from angles. A seam
-  can therefore stop on another seam's corner with no flag, though it could have been reversed.
-- **How near to a corner is too near?** Only an end that's 0.000 mm from a mark is on it. So a
-  closed seam that misses its marked start by 0.01 mm stops there with no flag. A clearance, such as
-  a crater's width, would catch that.
 - **Which way does a seam run when the corners don't decide?** It starts at the end nearer to the
   last seam's stop. On a tie, and for the first seam, it runs as drawn.
 - **What does the robot's controller read?** SPEC.md names no format, so the finished order is
@@ -26,9 +20,10 @@
 ## Rules that must always hold
 1. No seam is welded twice.
 2. A seam is run backwards only by reversing its points, so its length is unchanged.
-3. The arc never stops on a marked corner while the seam's other end isn't one.
-4. A seam is flagged for a run-off tab exactly when both its ends are corners, so no crater lands on
-   a corner without warning.
+3. No crater lands less than 1 mm from any marked corner of the drawing, unless the seam's other end
+   is that near to one too.
+4. A seam is flagged for a run-off tab exactly when both its ends are that near, so no crater lands
+   on a corner without warning.
 5. The travel total equals the sum of the gaps between each seam's stop and the next seam's start.
 6. Adding or removing the last seam leaves the seams before it as they were.
 7. A seam has just the points and corner marks of its lines in the drawing.
@@ -42,8 +37,6 @@
   spaces counts as one, even of no-break spaces, but `rib 1` and `rib1` are different names.
 - A coordinate is between -1,000,000 and 1,000,000 mm, so that no distance overflows.
 - Two points are the same place if the distance between them rounds to 0.000 mm.
-- A place that's marked once in a seam is a corner wherever that seam passes it. So a closed seam
-  that's marked at one end has a corner at both.
 - Each leg of a seam, and each gap, is a straight line that's rounded to 0.001 mm before it's added
   up. So the figures on the screen add up exactly.
 - Matching ignores case and accents, so `SS` finds `ß`. Any kind of space separates words that can

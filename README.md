@@ -33,6 +33,11 @@ the order that the torch passes them:
 `corner` after it if it's a corner. A flat drawing can leave out every Z. A drawing with a mistake
 is refused, with the number of the line.
 
+A corner belongs to the part, whichever seam marks it. A seam's end counts as a corner when it's
+less than 1.000 mm from any mark in the drawing, with the distance rounded to 0.001 mm. The mark can
+be at a seam's end or in its middle, and that seam needn't be in the order. Corners aren't guessed
+from angles, and no point is moved.
+
 ## Keys
 | Key | What it does |
 |-|-|
@@ -59,12 +64,12 @@ is refused, with the number of the line.
   last seam. Both leave the seams before it as they were, and no other key changes the order.
 
 **Directions**
-- An end counts as a corner exactly when it's 0.000 mm from one of that seam's own marks. Other
-  seams' corners don't count, and no clearance is kept around a corner.
+- An end counts as a corner exactly when its rounded distance from some mark of the drawing, on any
+  seam, is less than 1.000 mm.
 - A seam's path is its points as drawn or exactly reversed, and is the same length either way.
 - The arc never stops on a corner while the seam's other end isn't one.
 - A seam is flagged for a run-off tab exactly when both its ends are corners, and any seam that
-  stops on one of its corners is flagged.
+  stops on a corner is flagged.
 - If the corners leave a choice, a seam starts at the end that's nearer to the stop of the seam
   before it. On a tie, and for the first seam, it runs as drawn.
 
@@ -108,6 +113,7 @@ limits in package.stet let the program read only the drawing, and write no file.
 |-|-|
 | geometry.stet | Points, gaps and lengths |
 | seam.stet, drawing.stet | A seam as it's drawn, and reading the file |
+| corners.stet | The part's corners, and how near to one is too near |
 | sketch.stet | What a drawing's lines mean, for the proof about reading it |
 | weld.stet, order.stet | A seam's direction, and the order with its travel |
 | search.stet, picker.stet | Ranking names, and the state of the interface |

@@ -1,26 +1,30 @@
 // The welds in the order that the robot lays them.
+import ./corners { Corners }
 import ./geometry { Gap, Millimeters, Point, distance, gap }
 import ./seam { Seam }
-import ./weld { Weld, starts_at_nearer_end }
+import ./weld { Weld, avoids_corners, starts_at_nearer_end }
 
-pub type Order { pub readonly welds: List<Weld> = [] }
+pub type Order { pub readonly corners: Corners, pub readonly welds: List<Weld> = [] }
   // No seam is welded twice.
   claim every i in 0..@welds.size {
     every j in 0..i { @welds[i].seam.name != @welds[j].seam.name }
   }
+  claim every weld in @welds { avoids_corners(weld, @corners) }
   // A seam's nearer end is measured from where the seam before it stops.
   claim every i, weld in @welds {
-    starts_at_nearer_end(weld, if i == 0 { none } else { @welds[i - 1].stop() })
+    starts_at_nearer_end(weld, @corners, if i == 0 { none } else { @welds[i - 1].stop() })
   }
   // Whatever is done to an order, it only gains or loses a weld at its end.
-  claim every method { differ_only_at_end(old @welds, @welds) }
+  claim every method {
+    identical(@corners, old @corners) and differ_only_at_end(old @welds, @welds)
+  }
 
 pub spec fn differ_only_at_end(before: [Weld], after: [Weld]) -> Bool {
   shared = min(before.size, after.size)
   max(before.size, after.size) <= shared + 1 and identical(before[..shared], after[..shared])
 }
 
-pub fn Order.new() -> Order { Order {} }
+pub fn Order.new(take corners: Corners) -> Order { Order { corners } }
 
 pub spec fn Order.has(self, seam: Seam) -> Bool {
   any weld in @welds { weld.seam.name == seam.name }
@@ -42,9 +46,9 @@ pub fn Order.append(edit self, seam: Frozen<Seam>) -> Bool {
 // How the seam would be run if it were appended now.
 pub fn Order.next_weld(self, seam: Frozen<Seam>) -> Weld {
   claim identical(result.seam, seam)
-  claim starts_at_nearer_end(result, @torch())
+  claim avoids_corners(result, @corners) and starts_at_nearer_end(result, @corners, @torch())
 
-  Weld(seam, @torch())
+  Weld(seam, @corners, @torch())
 }
 
 pub fn Order.remove_last(edit self) -> Weld? {

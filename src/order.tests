@@ -4,16 +4,16 @@ fn web() -> Frozen<Seam> { seam_of("web", "0 0 corner, 100 0") }
 
 fn lug() -> Frozen<Seam> { seam_of("lug", "130 90, 130 40 corner") }
 
-fn rib() -> Frozen<Seam> { seam_of("rib", "0 0, 125 78") }
+fn rib() -> Frozen<Seam> { seam_of("rib", "0 5, 125 78") }
 
 fn order_of(seams: [Frozen<Seam>]) -> Order {
-  var order = Order()
+  var order = Order(Corners(seams))
   for seam in seams { _ = order.append(seam) }
   order
 }
 
 test "there's no travel before the second seam" {
-  expect Order().travel() == 0 and order_of([lug()]).travel() == 0
+  expect order_of([]).travel() == 0 and order_of([lug()]).travel() == 0
   expect order_of([lug()]).gap_before(0) is none
 }
 
@@ -32,6 +32,6 @@ test "a seam is refused a second time, but can come back once it's removed" {
 }
 
 test "an empty order has nothing to remove" {
-  var order = Order()
+  var order = order_of([])
   expect order.remove_last() is none
 }

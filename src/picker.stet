@@ -1,6 +1,7 @@
 // The state of the interface, and what the programmer can do to it.
+import ./corners { Corners, is_near_a_mark }
 import ./drawing { have_different_names }
-import ./geometry { Point, distance }
+import ./geometry { Point }
 import ./order { Order, differ_only_at_end }
 import ./seam { Seam }
 import ./search { Index }
@@ -10,7 +11,7 @@ pub type Picker {
   // These two are frozen because the state is copied at every key.
   pub readonly seams: Frozen<List<Frozen<Seam>>>,
   index: Frozen<Index>,
-  pub readonly order: Order = Order(),
+  pub readonly order: Order,
   pub readonly typed: Text = "",
   // The positions in `seams` of those that match and aren't in the order yet, the best first.
   pub readonly matches: List<Size> = [],
@@ -28,22 +29,20 @@ pub type Picker {
     any seam in @seams { identical(seam, weld.seam) }
   }
   claim @seams.count(seam => not @order.has(seam)) == @seams.size - @order.welds.size
+  // The order's corners are those of the whole drawing.
+  claim every place: Point {
+    @order.corners.is_near(place) == is_near_a_mark(@seams, place)
+  }
   // No crater lands near any mark of the drawing, unless the seam's other end is near one too.
   // Then, and only then, the seam is flagged.
   claim every weld in @order.welds {
-    is_near_a_mark(@seams, weld.stop()) == weld.needs_run_off_tab()
-      and weld.needs_run_off_tab()
+    is_near_a_mark(@seams, weld.stop()) == weld.needs_run_off_tab
+      and weld.needs_run_off_tab
         == (is_near_a_mark(@seams, weld.start()) and is_near_a_mark(@seams, weld.stop()))
   }
   claim every method {
     identical(@seams, old @seams) and differ_only_at_end(old @order.welds, @order.welds)
   }
-
-spec fn is_near_a_mark(seams: [Frozen<Seam>], place: Point) -> Bool {
-  any seam in seams {
-    any mark in seam.corners { distance(mark, place).units < 1000 }
-  }
-}
 
 pub fn Picker.new(take seams: List<Seam>) -> Picker {
   proved require have_different_names(seams)
@@ -55,8 +54,9 @@ pub fn Picker.new(take seams: List<Seam>) -> Picker {
   var shared = List<Frozen<Seam>>()
   for seam in take seams { shared.push(Frozen.of(seam)) }
 
-  matches = offers(shared, index, Order(), "")
-  Picker { seams: Frozen.of(shared), index: Frozen.of(index), matches }
+  order = Order(Corners(shared))
+  matches = offers(shared, index, order, "")
+  Picker { seams: Frozen.of(shared), index: Frozen.of(index), order, matches }
 }
 
 fn offers(seams: [Frozen<Seam>], index: Index, order: Order, typed: Str) -> List<Size> {

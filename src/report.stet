@@ -1,11 +1,12 @@
 // The finished order as text, with each seam's points in the order that the torch passes them.
+import ./corners { Corners }
 import ./geometry { Point, gap }
 import ./order { Order }
-import ./weld { Weld }
+import ./weld { Weld, avoids_corners }
 import ./wording
 
 pub fn text(order: Order) -> Text {
-  claim result == entries(order.welds) + "Total travel {order.travel()} mm\n"
+  claim result == entries(order.welds, order.corners) + "Total travel {order.travel()} mm\n"
 
   var report = ""
   for index, weld in order.welds {
@@ -18,10 +19,12 @@ pub fn text(order: Order) -> Text {
 }
 
 fn add_weld(edit report: Text, number: Int, weld: Weld) {
-  claim report == old report + entry(number, weld)
+  claim every corners: Corners {
+    if avoids_corners(weld, corners) { report == old report + entry(number, weld, corners) }
+  }
 
   report.add("{number}. {weld.seam.name}: {wording.direction_and_length(weld)}")
-  report.add(if weld.needs_run_off_tab() { ", {wording.tab_flag}\n" } else { "\n" })
+  report.add(if weld.needs_run_off_tab { ", {wording.tab_flag}\n" } else { "\n" })
   add_points(edit report, weld.path())
 }
 
@@ -35,18 +38,18 @@ fn add_points(edit report: Text, points: [Point]) {
 fn point_line(point: Point) -> Text { "  {point.x} {point.y} {point.z}\n" }
 
 // Every weld once and in order, each after the move that leads to it.
-spec fn entries(welds: [Weld]) -> [u8] {
+spec fn entries(welds: [Weld], corners: Corners) -> [u8] {
   last = welds.last() else return []
   earlier = welds[..welds.size - 1]
-  before = earlier.last() else return entry(1, last)
-  entries(earlier)
+  before = earlier.last() else return entry(1, last, corners)
+  entries(earlier, corners)
     + "{wording.travel(gap(before.stop(), last.start()))}\n"
-    + entry(welds.size, last)
+    + entry(welds.size, last, corners)
 }
 
 // The word for the direction goes with the order of the points below it, and the tab with the
 // marks.
-spec fn entry(number: Int, weld: Weld) -> [u8] {
+spec fn entry(number: Int, weld: Weld, corners: Corners) -> [u8] {
   seam = weld.seam
   (word, points) = if weld.is_reversed {
     ("reversed", seam.points.reversed())
@@ -54,7 +57,7 @@ spec fn entry(number: Int, weld: Weld) -> [u8] {
     ("as drawn", seam.points)
   }
 
-  has_two_corners = seam.has_corner_at(points[0]) and seam.has_corner_at(points[points.size - 1])
+  has_two_corners = corners.is_near(points[0]) and corners.is_near(points[points.size - 1])
   "{number}. {seam.name}: {word}, {seam.length} mm long"
     + (if has_two_corners { ", needs a run-off tab\n" } else { "\n" })
     + point_lines(points)

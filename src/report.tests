@@ -1,9 +1,11 @@
 import ./fixtures { seam_of }
 
 test "a reversed seam has all of its points backwards, and unrounded" {
-  var order = Order()
-  _ = order.append(seam_of("web", "0 0 0, 3 4 0, 3 4 1.00025 corner"))
-  _ = order.append(seam_of("lug", "9 0 0 corner, -2 0 0 corner"))
+  web = seam_of("web", "0 0 0, 3 4 0, 3 4 1.00025 corner")
+  lug = seam_of("lug", "9 0 0 corner, -2 0 0 corner")
+  var order = Order(Corners([web, lug]))
+  _ = order.append(web)
+  _ = order.append(lug)
   expect text(order) == """
     1. web: reversed, 6.000 mm long
       3 4 1.00025
@@ -18,7 +20,7 @@ test "a reversed seam has all of its points backwards, and unrounded" {
     """
 }
 
-expect text(Order()) == "Total travel 0.000 mm\n"
+expect text(Order(Corners([]))) == "Total travel 0.000 mm\n"
 
 test "a printed point reads back as exactly the same place" (point: Point) {
   numbers = point_line(point).words().map(word => word.to_float())

@@ -145,7 +145,7 @@ fn order_item(order: Order, row: Size) {
   ui.column(padding: (3, 0), () => {
     ui.text(wording.direction_and_length(weld))
     ui.text("{wording.vector(weld.start())} → {wording.vector(weld.stop())}", style: muted)
-    if weld.needs_run_off_tab() { ui.text(wording.tab_flag, style: warning) }
+    if weld.needs_run_off_tab { ui.text(wording.tab_flag, style: warning) }
   })
 }
 
@@ -153,7 +153,7 @@ fn order_item(order: Order, row: Size) {
 fn preview_line(picker: Picker) {
   weld = picker.preview() else return ui.label("")
   var facts = "Next: {weld.seam.name}, {wording.direction(weld)}"
-  if weld.needs_run_off_tab() { facts.add(", {wording.tab_flag}") }
+  if weld.needs_run_off_tab { facts.add(", {wording.tab_flag}") }
   if picker.order.torch() is some(from) { facts.add(", travel {distance(from, weld.start())} mm") }
   ui.text(facts)
 }

@@ -1,30 +1,43 @@
 // A seam with the direction in which the robot runs it.
+import ./corners { Corners }
 import ./geometry { Point, distance, micrometers_along, reversing_keeps_length }
 import ./seam { Seam }
 
-pub type Weld { pub readonly seam: Frozen<Seam>, pub readonly is_reversed: Bool }
-  // The arc never stops on a corner while the seam's other end isn't one.
-  claim if @seam.has_corner_at(@stop()) { @seam.has_corner_at(@start()) }
+pub type Weld {
+  pub readonly seam: Frozen<Seam>,
+  pub readonly is_reversed: Bool,
+  pub readonly needs_run_off_tab: Bool,
+}
 
 // `torch` is where the last weld stopped, if there was one.
-pub fn Weld.new(take seam: Frozen<Seam>, torch: Point?) -> Weld {
+pub fn Weld.new(take seam: Frozen<Seam>, corners: Corners, torch: Point?) -> Weld {
   claim identical(result.seam, seam)
+  claim avoids_corners(result, corners) and starts_at_nearer_end(result, corners, torch)
 
-  claim starts_at_nearer_end(result, torch)
-
-  is_reversed = match (seam.has_corner_at(seam.first()), seam.has_corner_at(seam.last())) {
+  (first_is_corner, last_is_corner) = (corners.is_near(seam.first()), corners.is_near(seam.last()))
+  is_reversed = match (first_is_corner, last_is_corner) {
     (true, false) => false
     (false, true) => true
     else => torch is some(from) and distance(from, seam.last()) < distance(from, seam.first())
   }
 
-  Weld { seam, is_reversed }
+  Weld { seam, is_reversed, needs_run_off_tab: first_is_corner and last_is_corner }
+}
+
+// The arc never stops on a corner while the seam's other end isn't one, and the seam is flagged
+// exactly when both are.
+pub spec fn avoids_corners(weld: Weld, corners: Corners) -> Bool {
+  if corners.is_near(weld.stop()) {
+    corners.is_near(weld.start()) and weld.needs_run_off_tab
+  } else {
+    not weld.needs_run_off_tab
+  }
 }
 
 // When the corners leave a choice, the torch goes to the nearer end. On a tie, or with no earlier
 // weld, the seam runs as drawn.
-pub spec fn starts_at_nearer_end(weld: Weld, torch: Point?) -> Bool {
-  if weld.seam.has_corner_at(weld.start()) != weld.seam.has_corner_at(weld.stop()) { return true }
+pub spec fn starts_at_nearer_end(weld: Weld, corners: Corners, torch: Point?) -> Bool {
+  if corners.is_near(weld.start()) != corners.is_near(weld.stop()) { return true }
   from = torch else return not weld.is_reversed
   if weld.is_reversed {
     distance(from, weld.start()) < distance(from, weld.stop())
@@ -47,20 +60,6 @@ pub fn Weld.path(self) -> List<Point> {
   claim micrometers_along(result) == @seam.length.units
   claim identical(result[0], @start()) and identical(result[result.size - 1], @stop())
 
-  // No crater lands on a corner without warning, or too near one to measure the difference.
-  claim if @seam.corners.has(result[result.size - 1]) { @needs_run_off_tab() }
-  claim every corner in @seam.corners {
-    distance(corner, result[result.size - 1]) > 0 or @needs_run_off_tab()
-  }
-
   proof reversing_keeps_length(@seam.points)
   if @is_reversed { @seam.points.reversed() } else { @seam.points }
-}
-
-pub fn Weld.needs_run_off_tab(self) -> Bool {
-  claim result
-    == (@seam.has_corner_at(@seam.points[0])
-      and @seam.has_corner_at(@seam.points[@seam.points.size - 1]))
-
-  @seam.has_corner_at(@stop())
 }
