@@ -102,7 +102,8 @@ as given.
 - **How a printed point or gap is written,** such as its digits and the order of X, Y and Z.
 - **The wiring in main:** that the file is what's read, that keys reach the program, that the order
   on the screen is the one that's printed, and the exit codes for failures, Ctrl-C and signals.
-- **Size.** The built program is run on a drawing of 100,000 seams.
+- **Size and speed.** The built program is run on drawings of 100,000 seams with a mark on each. It
+  has to open one in under a second of processor time, and answer Enter in under a tenth.
 
 ## What's checked as it runs
 A coordinate's range is checked as it's read, and a seam has to have two different points. The

@@ -1,5 +1,5 @@
 // The part's corners, whichever seams mark them.
-import ./geometry { Millimeters, Point, distance }
+import ./geometry { Millimeters, Point, distance, is_far_along_an_axis }
 import ./seam { Seam }
 
 // A crater has to be at least this far from every mark.
@@ -16,7 +16,7 @@ pub fn Corners.new(seams: [Frozen<Seam>]) -> Corners {
 
 // This looks at every mark, so ask once for each end of a weld, and keep the answer.
 pub fn Corners.is_near(self, place: Point) -> Bool {
-  @marks.any(mark => distance(mark, place) < clearance)
+  @marks.any(mark => not is_far_along_an_axis(mark, place) and distance(mark, place) < clearance)
 }
 
 pub spec fn is_near_a_mark(seams: [Frozen<Seam>], place: Point) -> Bool {

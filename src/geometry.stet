@@ -47,6 +47,14 @@ pub fn is_same_place(a: Point, b: Point) -> Bool {
   distance(a, b) == 0
 }
 
+// This is several times quicker than `distance`, for ruling out most of a long list of points.
+pub fn is_far_along_an_axis(a: Point, b: Point) -> Bool {
+  claim if result { distance(a, b) > 1 }
+
+  proof diagonal_is_longest(apart(a.x, b.x), apart(a.y, b.y), apart(a.z, b.z))
+  (a.x - b.x).abs() > 2.0 or (a.y - b.y).abs() > 2.0 or (a.z - b.z).abs() > 2.0
+}
+
 // A move of the torch with the arc off.
 pub data Gap { offset: Vector, length: Millimeters }
 
