@@ -1,4 +1,4 @@
-import ./fixtures { bracket }
+import ./fixtures { bracket, seams_of }
 
 const backspace = "\x7f"
 const down = "\x1b[B"
@@ -18,10 +18,12 @@ fn Screen.press(edit self, keys: Str) -> tui.Frame {
   @session.render((edit provider) => with ui.View = edit provider { show(edit @picker) })
 }
 
+fn Screen.ordered(self) -> List<Text> { @picker.order.welds.map(weld => weld.seam.name) }
+
 fn order_after(keys: Str) -> List<Text> {
   var screen = Screen()
   _ = screen.press(keys)
-  screen.picker.order.welds.map(weld => weld.seam.name)
+  screen.ordered()
 }
 
 test "the screen shows the matches, the order, its travel and its tabs" {
@@ -65,6 +67,45 @@ test "Enter can't append a seam twice, or one that doesn't match" {
   expect order_after("boss\rboss\r") == ["boss"]
   expect order_after("zz\r").is_empty()
   expect order_after("\r".repeat(9)).size == 6
+}
+
+fn screen_with_ribs() -> Screen {
+  seams = seams_of("seam base, 0 0, 9 0, seam rib 1, 1 0, 1 9, seam rib 10, 2 0, 2 9")
+  Screen { picker: Picker(seams), session: ui.Session.new((80, 13)) }
+}
+
+test "a name that's typed again appends nothing, and can be typed on" {
+  var screen = screen_with_ribs()
+  shown = screen.press("base\rrib 1\rRIB  1").text()
+  expect screen.press("\r").text() == shown and screen.ordered() == ["base", "rib 1"]
+  expect shown == """
+    ╭ Seams: 1 left ───────────╮╭ Order ───────────────────────────────────────────╮
+    │ RIB  1                   ││ 1. base                                          │
+    │ ──────────────────────── ││    as drawn, 9.000 mm long                       │
+    │ rib 1 is already number  ││    (0, 0, 0) → (9, 0, 0)                         │
+    │ 2 in the order.          ││ travel 8.000 mm by (-8, 0, 0)                    │
+    │                          ││ 2. rib 1                                         │
+    │                          ││    as drawn, 9.000 mm long                       │
+    │                          ││    (1, 0, 0) → (1, 9, 0)                         │
+    │                          ││ ──────────────────────────────────────────────── │
+    │                          ││ Total travel 8.000 mm                            │
+    ╰──────────────────────────╯╰──────────────────────────────────────────────────╯
+
+    Enter append  Backspace delete letter  PgUp/PgDn scroll  Ctrl-D finish
+    """
+
+  _ = screen.press("0\r")
+  expect screen.ordered() == ["base", "rib 1", "rib 10"]
+  expect screen.press("base").text().contains("base is already number 1")
+}
+
+test "a name can be typed again once it's removed, and part of one matches as usual" {
+  var screen = screen_with_ribs()
+  _ = screen.press("rib 1\r{backspace}rib 1\r")
+  expect screen.ordered() == ["rib 1"]
+
+  _ = screen.press("r1\r")
+  expect screen.ordered() == ["rib 1", "rib 10"]
 }
 
 test "Backspace removes the last seam, unless there's a letter to delete" {
@@ -112,9 +153,8 @@ test "whatever is pressed, each seam is either in the order or on offer" (choice
   for choice in choices { _ = screen.press(keys[choice % keys.size]) }
   _ = screen.press(escape)
 
-  ordered = screen.picker.order.welds.map(weld => weld.seam.name)
   offered = screen.picker.matches.map(position => screen.picker.seams[position].name)
-  expect (ordered + offered).sorted() == bracket().map(seam => seam.name).sorted()
+  expect (screen.ordered() + offered).sorted() == bracket().map(seam => seam.name).sorted()
 }
 
 test "a screen of any size can be drawn" (columns: u8, rows: u8) {
