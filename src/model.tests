@@ -173,8 +173,8 @@ test "a session gives the order that the model does" (
   var order = List<Laid>()
   for step in steps {
     match step {
-      // A used name could match another seam. The next test covers that.
-      :pick(which) if order.any(laid => laid.which == which) => continue
+      :pick(which) if order.any(laid => laid.which == which) =>
+        session.send_keys("{names[which]}\r" + "\x7f".repeat(names[which].char_count()))
       :pick(which) => {
         session.send_keys("{names[which]}\r")
         order.push(lay(which, seams, order))
@@ -194,6 +194,7 @@ test "a session gives the order that the model does" (
 // What the programmer sees, read back from the screen.
 data Sight {
   offered: List<Text>,
+  notice: Text,
   lit: List<Text>,
   highlighted: Text,
   order: List<Text>,
@@ -205,12 +206,13 @@ fn look(frame: tui.Frame) -> Sight {
   panes = lines[1..lines.size - 3].map(line => line.split_text("│").map(cell => cell.trim()))
   listed = panes[2..].map(row => Text(row[1]))
   offered = listed.filter(name => names.has(name))
+  notice = listed[offered.size..].join(" ").trim()
   lit = frame.runs()[3..3 + offered.size]
     .map(row => row.filter(run => run.style.underline).map(run => run.text).join(""))
   order =
     panes.map(row => Text(row[3])).filter(line => not line.is_empty() and not line.starts_with("─"))
   highlighted = ui.highlighted_text(frame).trim()
-  Sight { offered, lit, highlighted, order, next: lines[lines.size - 2] }
+  Sight { offered, notice, lit, highlighted, order, next: lines[lines.size - 2] }
 }
 
 // The model doesn't rank, so it takes the order of the matches from the screen, once that's
@@ -273,12 +275,24 @@ fn Model.preview_line(self, offered: [Text]) -> Text {
 
 fn Model.check(self, sight: Sight) {
   left = names.filter(name => not @order.any(laid => names[laid.which] == name))
-  wanted = left.filter(name => spelling.matches(name, @typed))
+  repeated = @order.find_where(laid => spelling.is_same_name(names[laid.which], @typed))
+  wanted = left.filter(name => repeated is none and spelling.matches(name, @typed))
   expect sight.offered.sorted() == wanted.map(name => Text(name)).sorted()
   if @typed.is_blank() { expect sight.offered == left.map(name => Text(name)) }
-  if left.first_where(name => spelling.spelled(name) == spelling.spelled(@typed)) is some(name) {
+  if wanted.first_where(name => spelling.spelled(name) == spelling.spelled(@typed)) is some(name) {
     expect sight.offered[0] == name
   }
+
+  expect sight.notice
+    == if repeated is some(index) {
+      "{names[@order[index].which]} is already number {index + 1} in the order."
+    } else if left.is_empty() {
+      "Every seam is in the order."
+    } else if wanted.is_empty() {
+      "No seam that's left matches."
+    } else {
+      ""
+    }
 
   letters = @typed.replace(" ", "").char_count()
   expect sight.lit.all(lit => spelling.matches(lit, @typed) and lit.char_count() <= letters)
@@ -301,13 +315,14 @@ fn random_seam(edit rng: random.Rng, grid: Grid) -> Marks {
 
 // Enter and Esc come often, so that the order gets long and the letters usually match something.
 fn random_keys(edit rng: random.Rng) -> Str {
-  match rng.below(12) {
+  match rng.below(13) {
     0..=2 => "\r"
     3..=4 => "\x7f"
     5 => "\x1b"
     6 => "\x1b[A"
     7..=8 => "\x1b[B"
     9 => names[rng.below(names.size)]
+    10 => ["RIB", " Rib  1 ", "rib1", "wéb", "WÉBÉ 1-b", "webe 1-b"][rng.below(6)]
     else => ["r", "B", "1", "0", "é", " ", "ri", "wb"][rng.below(8)]
   }
 }

@@ -3,7 +3,7 @@ import ./corners { Corners, is_near_a_mark }
 import ./drawing { have_different_names }
 import ./geometry { Point }
 import ./order { Order, differ_only_at_end }
-import ./seam { Seam }
+import ./seam { Seam, name_key }
 import ./search { Index }
 import ./weld { Weld }
 
@@ -22,6 +22,12 @@ pub type Picker {
   claim @selected < @matches.size or @selected == 0
   // A seam that's in the order is never on offer.
   claim every position in @matches { position < @seams.size and not @order.has(@seams[position]) }
+  // If a seam's name is typed in full, no other seam is the best match.
+  claim every seam in @seams {
+    if name_key(seam.name) == name_key(@typed) and @matches.first() is some(best) {
+      identical(@seams[best], seam)
+    }
+  }
   // The matches are never stale, and leave out nothing else that was ranked.
   claim @matches == offers(@seams, @index, @order, @typed)
   // Only the drawing's own seams are welded.

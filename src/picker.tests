@@ -1,4 +1,5 @@
-import ./fixtures { bracket }
+import random
+import ./fixtures { bracket, seams_of }
 
 fn Picker.offered(self) -> List<Text> { @matches.map(position => @seams[position].name) }
 
@@ -42,4 +43,27 @@ test "the selected match is appended, and the selection goes back to the top" {
   picker.select(1)
   picker.append_selected()
   expect picker.ordered() == ["gusset-right"] and picker.selected == 0
+}
+
+test "a full name and Enter append that seam or nothing, among similar names" (seed: u64) {
+  var rng = random.new(seed), names = List<Text>()
+  words = ["e", "é", "ß", "e1", "1", "e\u{200b}"]
+  for _ in 0..12 {
+    names.push_unique(List.filled_by(rng.between(1, 2), _ => words[rng.below(6)]).join(" "))
+  }
+
+  var picker = Picker(seams_of(names.map(name => "seam {name}, 0 0, 9 0").join(",")))
+  var expected = List<Text>()
+  for _ in 0..20 {
+    name = names[rng.below(names.size)]
+    spellings = [
+      copy name,
+      name.upper_ascii().replace("é", "E\u{301}").replace("ß", "SS"),
+      " {name.replace(" ", "\u{a0} ")} ",
+    ]
+    picker.search(spellings[rng.below(3)])
+    picker.append_selected()
+    expected.push_unique(name)
+    expect picker.ordered() == expected
+  }
 }

@@ -31,6 +31,12 @@ pub fn plain(text: Str) -> Text {
 
 pub fn spelled(text: Str) -> Text { plain(text).words().list().join(" ") }
 
+// Accents still tell two names apart.
+pub fn is_same_name(a: Str, b: Str) -> Bool {
+  keys = [a, b].map(name => name.lower_ascii().replace("É", "é").words().list().join(" "))
+  keys[0] == keys[1]
+}
+
 // A name matches if it has each typed word's letters in order.
 pub fn matches(name: Str, typed: Str) -> Bool {
   letters = plain(name)
