@@ -9,8 +9,6 @@
   last seam's stop. On a tie, and for the first seam, it runs as drawn.
 - **What does the robot's controller read?** SPEC.md names no format, so the finished order is
   printed as plain text. Points aren't rounded, so a tiny one has an exponent, as in `-2.4e-15`.
-- **What should Enter do after the full name of a seam that's already in the order?** It appends the
-  best match that's left, so typing `rib 1` a second time appends `rib 10`. It could refuse.
 - **Should an order ever be lost without asking?** Ctrl-C, a closed terminal or a full disk at
   Ctrl-D loses all of it. The tool could ask first, or save a draft.
 - **Should names be stricter?** All the rest of a `seam` line is the name, even a point or a `#`
@@ -29,6 +27,7 @@
 7. A seam has just the points and corner marks of its lines in the drawing.
 8. A seam that's in the order is never on offer, and Enter appends the one that's highlighted.
 9. The printed order calls a seam reversed exactly when it lists its points backwards.
+10. Typing a seam's full name and then just Enter never appends a different seam.
 
 ## Other rules
 - A drawing is UTF-8 text with at least one seam, and a seam has at least two different points.

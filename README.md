@@ -50,6 +50,10 @@ from angles, and no point is moved.
 | Ctrl-D | Finish, and print the order |
 | Ctrl-C | Leave without printing it |
 
+If you type the full name of a seam that's already in the order, apart from case and spacing,
+nothing is on offer, and the screen gives that seam's number. Enter does nothing and the letters
+stay, so you can type on from `rib 1` to `rib 10`.
+
 ## What's proved
 **The drawing**
 - If a drawing is accepted, its seams are those of the text, in the same order. Each has the name on
@@ -58,8 +62,11 @@ from angles, and no point is moved.
 
 **The order**
 - No seam is in the order twice, and every seam in it is one of the drawing's.
-- A seam that's in the order is never on offer, and any other that the search finds is. The number
-  of seams left is the number that aren't in the order.
+- A seam that's in the order is never on offer. If its full name is typed, no seam is. Otherwise
+  any other that the search finds is. The number of seams left is the number that aren't in the
+  order.
+- If a seam's full name is typed, no other seam is the best match, and a new search selects the
+  best. So Enter then appends that seam or nothing.
 - Enter appends the selected match, if there's any match. Backspace with nothing typed removes the
   last seam. Both leave the seams before it as they were, and no other key changes the order.
 
@@ -92,10 +99,10 @@ as given.
 
 ## What's only tested
 - **Which drawings are accepted,** and the line number of a mistake. So is which names count as the
-  same, beyond identical ones.
-- **Which names match, their ranking and their lit letters.** These are compared with a plain model
-  on random names, though the ranking relies on the matching library's scores. Every letter is
-  tried in each of its cases, and so is every kind of space.
+  same, beyond identical ones, both in a drawing and when they're typed.
+- **Which names match, their ranking and their lit letters,** beyond a full name coming first. These
+  are compared with a plain model on random names, though the ranking relies on the matching
+  library's scores. Every letter is tried in each of its cases, and so is every kind of space.
 - **The screen,** including that the highlighted row is the selected match, and how typing, the
   arrows and Esc work. It's compared with a plain model after every key of random sessions, on
   drawings of six seams. Scrolling has a few fixed examples.

@@ -19,6 +19,7 @@ pub type Picker {
   pub readonly selected: Size = 0,
 }
   claim have_different_names(@seams)
+  claim is_index_of(@index, @seams)
   claim @selected < @matches.size or @selected == 0
   // A seam that's in the order is never on offer.
   claim every position in @matches { position < @seams.size and not @order.has(@seams[position]) }
@@ -50,6 +51,11 @@ pub type Picker {
     identical(@seams, old @seams) and differ_only_at_end(old @order.welds, @order.welds)
   }
 
+spec fn is_index_of(index: Index, seams: [Frozen<Seam>]) -> Bool {
+  index.name_keys().size == seams.size
+    and every i, seam in seams { index.name_keys()[i] == name_key(seam.name) }
+}
+
 pub fn Picker.new(take seams: List<Seam>) -> Picker {
   proved require have_different_names(seams)
 
@@ -67,12 +73,32 @@ pub fn Picker.new(take seams: List<Seam>) -> Picker {
 
 fn offers(seams: [Frozen<Seam>], index: Index, order: Order, typed: Str) -> List<Size> {
   claim every position in result { position < seams.size and not order.has(seams[position]) }
-  claim result == index.rank(typed)
-    .filter(position => position < seams.size and not order.has(seams[position]))
+  claim result
+    == if repeated_row(seams, index, order, typed) is not none {
+      []
+    } else {
+      index.rank(typed).filter(position => position < seams.size and not order.has(seams[position]))
+    }
+
+  // Whoever types a name again didn't ask for the next best match.
+  if repeated_row(seams, index, order, typed) is not none { return [] }
 
   ordered = Set.of(order.welds.map(weld => weld.seam.name[..]))
   prove every seam in seams { ordered.has(seam.name) == order.has(seam) }
   index.rank(typed).filter(position => not ordered.has(seams[position].name))
+}
+
+fn repeated_row(seams: [Frozen<Seam>], index: Index, order: Order, typed: Str) -> Size? {
+  named = seams[try index.find(typed)]
+  order.welds.find_where(weld => weld.seam.name == named.name)
+}
+
+// The row of the order whose seam's name is typed in full.
+pub fn Picker.repeated_row(self) -> Size? {
+  claim result == @order.welds.find_where(weld => name_key(weld.seam.name) == name_key(@typed))
+  claim if result is not none { @matches.is_empty() }
+
+  repeated_row(@seams, @index, @order, @typed)
 }
 
 pub fn Picker.search(edit self, take typed: Text) {

@@ -14,22 +14,39 @@ fn Keys.new(name: Str) -> Keys {
   Keys { bare: text_search.fold(accented), accented }
 }
 
+pub spec fn Index.name_keys(self) -> [Text] { @keys.map(keys => keys.accented) }
+
 pub fn Index.new(names: [Text]) -> Index {
+  claim result.name_keys().size == names.size
+  claim every i, name in names { result.name_keys()[i] == name_key(name) }
+
   Index { names: names.map(name => spell_out(name).text), keys: names.map(name => Keys(name)) }
+}
+
+// Returns the position of the name that's typed in full, apart from case and spacing.
+pub fn Index.find(self, typed: Str) -> Size? {
+  claim result == @name_keys().find(name_key(typed))
+
+  wanted = name_key(typed)
+  @keys.find_where(keys => keys.accented == wanted)
 }
 
 // Returns the positions of the names that match, the best first.
 pub fn Index.rank(self, typed: Str) -> List<Size> {
-  var ranked = query(typed).best_match_indexes(@names, @names.size)
-  wanted = Keys(typed)
-  if wanted.accented.is_empty() { return ranked }
+  claim if @find(typed) is some(named) { result.first() == named }
 
   // A name that's typed in full comes first, and next any that differ from it only in accents. A
   // query's words match in any order, so "rib 2 1" could otherwise lose to "rib 1 2".
-  ranked.sort_by_int(position => {
-    keys = @keys[position]
-    if keys.accented == wanted.accented { 0 } else if keys.bare == wanted.bare { 1 } else { 2 }
-  })
+  var ranked = query(typed).best_match_indexes(@names, @names.size)
+  wanted = Keys(typed)
+  if not wanted.accented.is_empty() {
+    ranked.sort_by_int(position => if @keys[position].bare == wanted.bare { 0 } else { 1 })
+  }
+
+  if @find(typed) is some(named) {
+    ranked.retain(position => position != named)
+    ranked.insert(0, named)
+  }
 
   ranked
 }

@@ -78,16 +78,7 @@ fn search_box(edit picker: Picker) {
 }
 
 fn match_list(edit picker: Picker) {
-  if picker.matches.is_empty() {
-    ui.text(
-      if picker.seams_left() == 0 {
-        "Every seam is in the order."
-      } else {
-        "No seam that's left matches."
-      },
-      style: muted,
-    )
-  }
+  if picker.matches.is_empty() { ui.text(why_no_match(picker), style: muted) }
 
   selected = ui.list("matches", picker.matches.size, picker.selected, takes_focus: false, row => {
     seam = picker.match_at(row) else panic("the list has a row for each match")
@@ -95,6 +86,16 @@ fn match_list(edit picker: Picker) {
   })
 
   picker.select(selected)
+}
+
+fn why_no_match(picker: Picker) -> Text {
+  if picker.repeated_row() is some(row) {
+    "{picker.order.welds[row].seam.name} is already number {row + 1} in the order."
+  } else if picker.seams_left() == 0 {
+    "Every seam is in the order."
+  } else {
+    "No seam that's left matches."
+  }
 }
 
 fn lit_name(name: Str, typed: Str) -> List<tui.Run> {
