@@ -1,4 +1,4 @@
-import ./fixtures { printed_after, seam_of }
+import ./fixtures { at, printed_after, seam_of }
 
 test "a reversed seam has all of its points backwards, and unrounded" {
   web = seam_of("web", "0 0 0, 3 4 0, 3 4 1.00025 corner")
@@ -28,7 +28,36 @@ test "a point is printed in plain decimals, though it's drawn with exponents" {
   expect printed_after("seam a, 50 -1.2e-14, 0 0", "a\r").lines()[1] == "  50 0 0"
 }
 
-test "a printed point reads back as exactly the same place" (point: Point) {
-  numbers = point_line(point).words().map(word => word.to_float())
-  expect numbers == [some(point.x), some(point.y), some(point.z)]
+// It has no exponent, no zeros that it doesn't need, at most six places, and no sign if it's 0.
+fn is_plain_decimal(number: Str) -> Bool {
+  (whole, fraction) = number.trim_prefix("-").cut('.')
+  millimeters = whole.parse_digits(10) else return false
+  if number == "-0" or whole != "{millimeters}" { return false }
+  places = fraction else return true
+  places.parse_digits(10) is not none and places.size <= 6 and not places.ends_with("0")
+}
+
+fn check_printing(point: Point) {
+  numbers = point_line(point).words().list()
+  expect numbers.size == 3
+  for axis, drawn in [point.x, point.y, point.z] {
+    expect is_plain_decimal(numbers[axis])
+
+    // It's the nearest millionth, give or take the floats' error in reading it back.
+    expect numbers[axis].to_float() is some(read) and (read - drawn).abs() <= 0.5e-6 + 1e-10
+  }
+}
+
+test "any point is printed as the nearest plain decimals" (point: Point) { check_printing(point) }
+
+test "so is one of each size, from a kilometer down" (digits: [i32; 3]) {
+  for power in 0..24 {
+    place = digits.map(n => F64(n) / 2_147_483_648.0 * 1e6 / 10.0.powi(power))
+    check_printing(at(place[0], place[1], place[2]))
+  }
+}
+
+test "so is one that's nearly whole, or at a limit" {
+  size = each(0.0, 1e-300, 4.9e-7, 5e-7, 5.1e-7, 0.9999996, 100.0000004, 999_999.9999996, 1e6)
+  check_printing(at(size, -size))
 }
