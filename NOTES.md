@@ -7,8 +7,6 @@
   order, and there's no undo.
 - **Which way does a seam run when the corners don't decide?** It starts at the end nearer to the
   last seam's stop. On a tie, and for the first seam, it runs as drawn.
-- **What does the robot's controller read?** SPEC.md names no format, so the finished order is
-  printed as plain text. Points aren't rounded, so a tiny one has an exponent, as in `-2.4e-15`.
 - **Should an order ever be lost without asking?** Ctrl-C, a closed terminal or a full disk at
   Ctrl-D loses all of it. The tool could ask first, or save a draft.
 - **Should names be stricter?** All the rest of a `seam` line is the name, even a point or a `#`
@@ -28,6 +26,7 @@
 8. A seam that's in the order is never on offer, and Enter appends the one that's highlighted.
 9. The printed order calls a seam reversed exactly when it lists its points backwards.
 10. Typing a seam's full name and then just Enter never appends a different seam.
+11. Every printed point is within 0.000001 mm of the drawn one on each axis.
 
 ## Other rules
 - A drawing is UTF-8 text with at least one seam, and a seam has at least two different points.

@@ -23,6 +23,9 @@ the order that the torch passes them:
       140 65 120
     Total travel 154.309 mm
 
+Each coordinate is a plain decimal, rounded to the nearest 0.000001 mm, with no exponent or trailing
+zeros, and never `-0`. Lengths, gaps and corners are worked out from the points as drawn.
+
 ## The drawing
     # A comment takes a whole line.
     seam web-front
@@ -106,7 +109,8 @@ as given.
 - **The screen,** including that the highlighted row is the selected match, and how typing, the
   arrows and Esc work. It's compared with a plain model after every key of random sessions, on
   drawings of six seams. Scrolling has a few fixed examples.
-- **How a printed point or gap is written,** such as its digits and the order of X, Y and Z.
+- **How a printed point or gap is written,** such as its digits and the order of X, Y and Z. Random
+  points of every size are checked to be plain decimals, and the nearest to the drawn ones.
 - **The wiring in main:** that the file is what's read, that keys reach the program, that the order
   on the screen is the one that's printed, and the exit codes for failures, Ctrl-C and signals.
 - **Size and speed.** The built program is run on drawings of 100,000 seams with a mark on each. It

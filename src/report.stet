@@ -34,8 +34,9 @@ fn add_points(edit report: Text, points: [Point]) {
   for point in points { report.add(point_line(point)) }
 }
 
-// The robot goes to these, so they aren't rounded as they are on the screen.
-fn point_line(point: Point) -> Text { "  {point.x} {point.y} {point.z}\n" }
+// The robot goes to these, so they have more places than on the screen. They never have an
+// exponent, which a controller may not read.
+fn point_line(point: Point) -> Text { "  {wording.coordinates(point, 6, " ")}\n" }
 
 // Every weld once and in order, each after the move that leads to it.
 spec fn entries(welds: [Weld], corners: Corners) -> [u8] {

@@ -1,6 +1,6 @@
 import ./fixtures { at, printed_after, seam_of }
 
-test "a reversed seam has all of its points backwards, and unrounded" {
+test "a reversed seam has all of its points backwards, and finer than on the screen" {
   web = seam_of("web", "0 0 0, 3 4 0, 3 4 1.00025 corner")
   lug = seam_of("lug", "9 0 0 corner, -2 0 0 corner")
   var order = Order(Corners([web, lug]))

@@ -12,13 +12,15 @@ pub fn direction_and_length(weld: Weld) -> Text { "{direction(weld)}, {weld.seam
 
 pub fn travel(gap: Gap) -> Text { "travel {gap.length} mm by {vector(gap.offset)}" }
 
-pub fn vector(value: Vector) -> Text {
-  "({rounded(value.x)}, {rounded(value.y)}, {rounded(value.z)})"
+// Rounding hides the noise in a difference of floats, such as 0.3 - 0.1.
+pub fn vector(value: Vector) -> Text { "({coordinates(value, 3, ", ")})" }
+
+pub fn coordinates(value: Vector, places: Int, separator: Str) -> Text {
+  [value.x, value.y, value.z].map(number => rounded(number, places)).join(separator)
 }
 
-// Rounding hides the noise in a difference of floats, such as 0.3 - 0.1.
-fn rounded(number: F64) -> Text {
-  text = number.to_fixed(3).without_trailing_zeros()
+fn rounded(number: F64, places: Int) -> Text {
+  text = number.to_fixed(places).without_trailing_zeros()
   if text == "-0" { "0" } else { text }
 }
 
