@@ -1,23 +1,13 @@
 # Notes
 
 ## Open questions
-- **Should Backspace remove a seam while letters are typed?** SPEC.md gives it one job, but a
-  programmer who mistypes will press it to mend the typo. So it deletes a typed letter if there is
-  one, and otherwise removes the last seam. If it's held, it runs on from the letters into the
-  order, and there's no undo.
-- **Which way does a seam run when the corners don't decide?** It starts at the end nearer to the
-  last seam's stop. On a tie, and for the first seam, it runs as drawn.
-- **Should an order ever be lost without asking?** Ctrl-C, a closed terminal or a full disk at
-  Ctrl-D loses all of it. The tool could ask first, or save a draft.
-- **Should names be stricter?** All the rest of a `seam` line is the name, even a point or a `#`
-  remark. Two names that look the same are accepted if one has an invisible character, such as a
-  zero-width space.
+None.
 
 ## Rules that must always hold
 1. No seam is welded twice.
 2. A seam is run backwards only by reversing its points, so its length is unchanged.
 3. No crater lands less than 1 mm from any marked corner of the drawing, unless the seam's other end
-   is that near to one too.
+   is that near to one too. The distance is rounded to 0.001 mm first, so 0.9996 mm counts as 1.
 4. A seam is flagged for a run-off tab exactly when both its ends are that near, so no crater lands
    on a corner without warning.
 5. The travel total equals the sum of the gaps between each seam's stop and the next seam's start.
@@ -33,16 +23,18 @@
 - A line ends with LF or CR LF. A CR by itself counts as a space, so it doesn't end a comment.
 - Names have to differ by more than case or spacing, and can't have control characters. Any run of
   spaces counts as one, even of no-break spaces, but `rib 1` and `rib1` are different names.
+  So are two that differ by an invisible character, such as a zero-width space.
 - A coordinate is between -1,000,000 and 1,000,000 mm, so that no distance overflows.
 - Two points are the same place if the distance between them rounds to 0.000 mm.
+- Backspace has no undo, and if it's held, it runs on from the letters into the order.
 - Each leg of a seam, and each gap, is a straight line that's rounded to 0.001 mm before it's added
   up. So the figures on the screen add up exactly.
 - Matching ignores case and accents, so `SS` finds `ß`. Any kind of space separates words that can
   match in any order. A name that's typed in full comes first, even with extra spaces, and next come
   any that differ from what's typed only in accents. With nothing typed, the seams are in the
   drawing's order.
-- The drawing is never changed, and nothing is saved. Only Ctrl-D prints the order, so Ctrl-C or a
-  signal discards it.
+- The drawing is never changed, and nothing is saved. Only Ctrl-D prints the order, so Ctrl-C, a
+  signal or a full disk at Ctrl-D loses it.
 - An order that leaves seams out is still printed, with a warning on standard error, and exit code 0.
 - The exit code is 1 if the drawing, the terminal or the output can't be used, 2 for a wrong command
   line, and 130 after Ctrl-C.

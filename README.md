@@ -36,6 +36,9 @@ zeros, and never `-0`. Lengths, gaps and corners are worked out from the points 
 `corner` after it if it's a corner. A flat drawing can leave out every Z. A drawing with a mistake
 is refused, with the number of the line.
 
+All the rest of a `seam` line is the name, so `weld #3` and `top corner` are names, and that line
+can't have a comment or a point on it.
+
 A corner belongs to the part, whichever seam marks it. A seam's end counts as a corner when it's
 less than 1.000 mm from any mark in the drawing, with the distance rounded to 0.001 mm. The mark can
 be at a seam's end or in its middle, and that seam needn't be in the order. Corners aren't guessed

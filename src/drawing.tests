@@ -21,6 +21,16 @@ test "a file from Windows is read, and a name can have spaces or a #" {
   expect parse("\u{feff}seam\trib  #2 \r\n0\t0\r\n1\t2 corner\r\n")[0].name == "rib #2"
 }
 
+test "all the rest of a seam line is the name" {
+  name = each("weld #3", "top corner", "web 0 0 corner")
+  seam = parse("seam {name}\n0 0\n1 1")[0]
+  expect seam.name == name and seam.points.size == 2 and seam.corners.is_empty()
+}
+
+test "names that differ by an invisible character are different" {
+  expect parse("seam rib\n0 0\n1 1\nseam rib\u{200b}\n2 2\n3 3").size == 2
+}
+
 test "a bad name is refused" {
   expect mistake_in("seam\n0 0\n1 1") == (1, :no_name)
   expect mistake_in("seam a\x1b[2J\n0 0\n1 1") == (1, :unprintable_name)
