@@ -11,12 +11,17 @@ None.
 4. A seam is flagged for a run-off tab exactly when both its ends are that near, so no crater lands
    on a corner without warning.
 5. The travel total equals the sum of the gaps between each seam's stop and the next seam's start.
-6. Adding or removing the last seam leaves the seams before it as they were.
+6. Adding or removing a seam leaves the seams before it as they were, and those after it in sequence.
 7. A seam has just the points and corner marks of its lines in the drawing.
-8. A seam that's in the order is never on offer, and Enter appends the one that's highlighted.
+8. A seam that's in the order is never on offer, and Enter inserts the one that's highlighted.
 9. The printed order calls a seam reversed exactly when it lists its points backwards.
-10. Typing a seam's full name and then just Enter never appends a different seam.
+10. Typing a seam's full name and then just Enter never inserts a different seam.
 11. Every printed point is within 0.000001 mm of the drawn one on each axis.
+12. However an order was built, changed, saved or reopened, it prints exactly as if its seams had
+    been picked in that sequence from an empty order.
+13. A saved order reopens with the same seams in the same sequence.
+14. A save replaces all of the order file or none of it, even if it fails or the program is killed.
+15. The drawing is never changed, and without `--order` no file is written.
 
 ## Other rules
 - A drawing is UTF-8 text with at least one seam, and a seam has at least two different points.
@@ -33,8 +38,12 @@ None.
   match in any order. A name that's typed in full comes first, even with extra spaces, and next come
   any that differ from what's typed only in accents. With nothing typed, the seams are in the
   drawing's order.
-- The drawing is never changed, and nothing is saved. Only Ctrl-D prints the order, so Ctrl-C, a
-  signal or a full disk at Ctrl-D loses it.
+- Moving the insertion point keeps the highlighted match.
+- In an order file, a line of any kind of spaces is blank. A byte order mark at its start is
+  skipped, unless the first line is a seam's name with the mark.
+- A repeated name is reported as it's drawn, and an unknown one as it's written, on each of its lines.
+- Only Ctrl-S and Ctrl-D save, and they do even if nothing is `unsaved`. Ctrl-C and signals don't
+  ask first. The file isn't locked or read again, so the last save wins over anyone else's change.
 - An order that leaves seams out is still printed, with a warning on standard error, and exit code 0.
-- The exit code is 1 if the drawing, the terminal or the output can't be used, 2 for a wrong command
-  line, and 130 after Ctrl-C.
+- The exit code is 1 if the drawing, the order file, the terminal or the output can't be used, 2 for
+  a wrong command line, and 130 after Ctrl-C.
