@@ -2,26 +2,34 @@
 import ./corners { Corners }
 import ./geometry { Gap, Millimeters, Point, distance, gap }
 import ./seam { Seam }
-import ./weld { Weld, avoids_corners, starts_at_nearer_end }
+import ./weld { Weld, avoids_corners, knows_its_choice, starts_at_nearer_end }
 
 pub type Order { pub readonly corners: Corners, pub readonly welds: List<Weld> = [] }
   // No seam is welded twice.
   claim every i in 0..@welds.size {
     every j in 0..i { @welds[i].seam.name != @welds[j].seam.name }
   }
-  claim every weld in @welds { avoids_corners(weld, @corners) }
+  claim every weld in @welds {
+    avoids_corners(weld, @corners) and knows_its_choice(weld, @corners)
+  }
   // A seam's nearer end is measured from where the seam before it stops.
   claim every i, weld in @welds {
     starts_at_nearer_end(weld, @corners, if i == 0 { none } else { @welds[i - 1].stop() })
   }
-  // Whatever is done to an order, it only gains or loses a weld at its end.
+  // Whatever is done to an order, it gains or loses at most one seam.
   claim every method {
-    identical(@corners, old @corners) and differ_only_at_end(old @welds, @welds)
+    identical(@corners, old @corners)
+      and (identical(@welds, old @welds)
+        or (any at in 0..@welds.size { has_one_more(old @welds, @welds, at) })
+        or (any at in 0..=@welds.size { has_one_more(@welds, old @welds, at) }))
   }
 
-pub spec fn differ_only_at_end(before: [Weld], after: [Weld]) -> Bool {
-  shared = min(before.size, after.size)
-  max(before.size, after.size) <= shared + 1 and identical(before[..shared], after[..shared])
+// The welds before the extra one are the same, and those after it have the same seams in sequence.
+pub spec fn has_one_more(shorter: [Weld], longer: [Weld], at: Int) -> Bool {
+  0 <= at <= shorter.size
+    and longer.size == shorter.size + 1
+    and identical(longer[..at], shorter[..at])
+    and every i in at..shorter.size { identical(longer[i + 1].seam, shorter[i].seam) }
 }
 
 pub fn Order.new(take corners: Corners) -> Order { Order { corners } }
@@ -31,41 +39,58 @@ pub spec fn Order.has(self, seam: Seam) -> Bool {
 }
 
 // Returns false if the seam is already in the order.
-pub fn Order.append(edit self, seam: Frozen<Seam>) -> Bool {
+pub fn Order.insert(edit self, at: Size, seam: Frozen<Seam>) -> Bool {
+  require at <= @welds.size
+
   claim result == every weld in old @welds { weld.seam.name != seam.name }
-  claim identical(
-    @welds,
-    if result { old @welds + [(old self).next_weld(seam)] } else { old @welds },
-  )
+  claim if result {
+    has_one_more(old @welds, @welds, at) and identical(@welds[at], (old self).weld_at(at, seam))
+  } else {
+    identical(@welds, old @welds)
+  }
 
   if @welds.any(weld => weld.seam.name == seam.name) { return false }
-  @welds.push(@next_weld(seam))
+  @welds.insert(at, @weld_at(at, seam))
+  redirect(edit @welds, at + 1)
   true
 }
 
-// How the seam would be run if it were appended now.
-pub fn Order.next_weld(self, seam: Frozen<Seam>) -> Weld {
+// How the seam would be run if it were inserted there.
+pub fn Order.weld_at(self, at: Size, seam: Frozen<Seam>) -> Weld {
+  require at <= @welds.size
+
   claim identical(result.seam, seam)
-  claim avoids_corners(result, @corners) and starts_at_nearer_end(result, @corners, @torch())
+  claim avoids_corners(result, @corners)
+    and starts_at_nearer_end(result, @corners, @torch_before(at))
 
-  Weld(seam, @corners, @torch())
+  Weld(seam, @corners, @torch_before(at))
 }
 
-pub fn Order.remove_last(edit self) -> Weld? {
-  claim identical(@welds, (old @welds)[..max((old @welds).size - 1, 0)])
+pub fn Order.remove(edit self, at: Size) {
+  require at < @welds.size
 
-  @welds.pop()
+  claim has_one_more(@welds, old @welds, at)
+
+  _ = @welds.remove(at)
+  redirect(edit @welds, at)
 }
 
-// Where the last weld leaves the torch.
-pub fn Order.torch(self) -> Point? {
-  claim if @welds.is_empty() {
-    result is none
-  } else {
-    identical(result, some(@welds[@welds.size - 1].stop()))
-  }
+// Chooses the directions again from `first` on, since each depends on the one before it.
+fn redirect(edit welds: List<Weld>, first: Size) {
+  for at in first..welds.size { welds[at].follow(last_stop(welds[..at])) }
+}
 
-  if @welds.last() is some(weld) { weld.stop() } else { none }
+// Where the welds before `at` leave the torch.
+pub fn Order.torch_before(self, at: Size) -> Point? {
+  require at <= @welds.size
+
+  claim if at == 0 { result is none } else { identical(result, some(@welds[at - 1].stop())) }
+
+  last_stop(@welds[..at])
+}
+
+fn last_stop(welds: [Weld]) -> Point? {
+  if welds.last() is some(weld) { weld.stop() } else { none }
 }
 
 // The torch's move to this weld from the one before it. The first weld has none.

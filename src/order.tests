@@ -8,7 +8,7 @@ fn rib() -> Frozen<Seam> { seam_of("rib", "0 5, 125 78") }
 
 fn order_of(seams: [Frozen<Seam>]) -> Order {
   var order = Order(Corners(seams))
-  for seam in seams { _ = order.append(seam) }
+  for seam in seams { _ = order.insert(order.welds.size, seam) }
   order
 }
 
@@ -26,12 +26,23 @@ test "travel runs from each stop to the next start, after any reversal" {
 
 test "a seam is refused a second time, but can come back once it's removed" {
   var order = order_of([web(), lug()])
-  expect not order.append(web()) and not order.append(lug())
-  expect order.remove_last()?.seam.name == "lug" and order.travel() == 0
-  expect order.append(lug()) and order.travel() == 50
+  expect not order.insert(each(0..=2), web()) and not order.insert(2, lug())
+  order.remove(1)
+  expect order.welds.map(weld => weld.seam.name) == ["web"] and order.travel() == 0
+  expect order.insert(1, lug()) and order.travel() == 50
 }
 
-test "an empty order has nothing to remove" {
-  var order = order_of([])
-  expect order.remove_last() is none
+fn Order.reversals(self) -> List<Bool> { @welds.map(weld => weld.is_reversed) }
+
+test "a change turns the later seams round, as far as one whose corner decides" {
+  rungs = List.filled_by(
+    5,
+    i => seam_of("rung {i}", "0 {i}0, 9 {i}0{if i == 3 { " corner" } else { "" }}"),
+  )
+  var order = order_of(rungs)
+  expect order.reversals() == [false, true, false, true, false]
+
+  order.remove(0)
+  expect order.reversals() == [false, true, true, false]
+  expect order.insert(1, rungs[0]) and order.reversals() == [false, true, false, true, false]
 }

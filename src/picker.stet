@@ -2,7 +2,7 @@
 import ./corners { Corners, is_near_a_mark }
 import ./drawing { have_different_names }
 import ./geometry { Point }
-import ./order { Order, differ_only_at_end }
+import ./order { Order, has_one_more }
 import ./seam { Seam, name_key }
 import ./search { Index }
 import ./weld { Weld }
@@ -48,7 +48,10 @@ pub type Picker {
         == (is_near_a_mark(@seams, weld.start()) and is_near_a_mark(@seams, weld.stop()))
   }
   claim every method {
-    identical(@seams, old @seams) and differ_only_at_end(old @order.welds, @order.welds)
+    identical(@seams, old @seams)
+      and (identical(@order.welds, old @order.welds)
+        or has_one_more(old @order.welds, @order.welds, (old @order.welds).size)
+        or has_one_more(@order.welds, old @order.welds, @order.welds.size))
   }
 
 spec fn is_index_of(index: Index, seams: [Frozen<Seam>]) -> Bool {
@@ -124,7 +127,7 @@ pub fn Picker.preview(self) -> Weld? {
   claim (result is none) == @matches.is_empty()
   claim if result is some(weld) { identical(weld.seam, @seams[@matches[@selected]]) }
 
-  @order.next_weld(try @match_at(@selected))
+  @order.weld_at(@order.welds.size, try @match_at(@selected))
 }
 
 pub fn Picker.append_selected(edit self) {
@@ -135,7 +138,7 @@ pub fn Picker.append_selected(edit self) {
   }
 
   seam = @match_at(@selected) else return
-  _ = @order.append(seam)  // It's accepted, since it was on offer.
+  _ = @order.insert(@order.welds.size, seam)  // It's accepted, since it was on offer.
   proof one_fewer_left(@seams, old @order, @order)
   @matches = offers(@seams, @index, @order, "")
   @typed = ""
@@ -145,7 +148,7 @@ pub fn Picker.append_selected(edit self) {
 pub fn Picker.remove_last(edit self) {
   claim identical(@order.welds, (old @order.welds)[..max((old @order.welds).size - 1, 0)])
 
-  _ = @order.remove_last()
+  if not @order.welds.is_empty() { @order.remove(@order.welds.size - 1) }
   proof one_fewer_left(@seams, @order, old @order)
   @matches = offers(@seams, @index, @order, @typed)
   @selected = 0

@@ -4,8 +4,8 @@ test "a reversed seam has all of its points backwards, and finer than on the scr
   web = seam_of("web", "0 0 0, 3 4 0, 3 4 1.00025 corner")
   lug = seam_of("lug", "9 0 0 corner, -2 0 0 corner")
   var order = Order(Corners([web, lug]))
-  _ = order.append(web)
-  _ = order.append(lug)
+  _ = order.insert(0, web)
+  _ = order.insert(1, lug)
   expect text(order) == """
     1. web: reversed, 6.000 mm long
       3 4 1.00025

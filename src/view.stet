@@ -13,8 +13,8 @@ const warning = Style { color: :red, bold: true }
 
 pub fn show(edit picker: Picker) {
   // Only a key changes the order, or finishes.
-  claim never uses Order.append except [handle_key]
-  claim never uses Order.remove_last except [handle_key]
+  claim never uses Order.insert except [handle_key]
+  claim never uses Order.remove except [handle_key]
   claim never uses ui.quit except [handle_key]
   claim if handle_key never called { identical(picker.order, old picker.order) }
 
@@ -155,7 +155,10 @@ fn preview_line(picker: Picker) {
   weld = picker.preview() else return ui.label("")
   var facts = "Next: {weld.seam.name}, {wording.direction(weld)}"
   if weld.needs_run_off_tab { facts.add(", {wording.tab_flag}") }
-  if picker.order.torch() is some(from) { facts.add(", travel {distance(from, weld.start())} mm") }
+  if picker.order.torch_before(picker.order.welds.size) is some(from) {
+    facts.add(", travel {distance(from, weld.start())} mm")
+  }
+
   ui.text(facts)
 }
 

@@ -7,21 +7,41 @@ pub type Weld {
   pub readonly seam: Frozen<Seam>,
   pub readonly is_reversed: Bool,
   pub readonly needs_run_off_tab: Bool,
+  // Whether the corners let it run either way. It's kept so that `follow` needn't ask them again.
+  pub readonly has_choice: Bool,
 }
 
 // `torch` is where the last weld stopped, if there was one.
 pub fn Weld.new(take seam: Frozen<Seam>, corners: Corners, torch: Point?) -> Weld {
-  claim identical(result.seam, seam)
+  claim identical(result.seam, seam) and knows_its_choice(result, corners)
   claim avoids_corners(result, corners) and starts_at_nearer_end(result, corners, torch)
 
   (first_is_corner, last_is_corner) = (corners.is_near(seam.first()), corners.is_near(seam.last()))
   is_reversed = match (first_is_corner, last_is_corner) {
     (true, false) => false
     (false, true) => true
-    else => torch is some(from) and distance(from, seam.last()) < distance(from, seam.first())
+    else => is_last_end_nearer(seam, torch)
   }
 
-  Weld { seam, is_reversed, needs_run_off_tab: first_is_corner and last_is_corner }
+  Weld {
+    seam,
+    is_reversed,
+    needs_run_off_tab: first_is_corner and last_is_corner,
+    has_choice: first_is_corner == last_is_corner,
+  }
+}
+
+// Chooses the direction again, now that the weld before this one stops at `torch`.
+pub fn Weld.follow(edit self, torch: Point?) {
+  if @has_choice { @is_reversed = is_last_end_nearer(@seam, torch) }
+}
+
+fn is_last_end_nearer(seam: Seam, torch: Point?) -> Bool {
+  torch is some(from) and distance(from, seam.last()) < distance(from, seam.first())
+}
+
+pub spec fn knows_its_choice(weld: Weld, corners: Corners) -> Bool {
+  weld.has_choice == (corners.is_near(weld.start()) == corners.is_near(weld.stop()))
 }
 
 // The arc never stops on a corner while the seam's other end isn't one, and the seam is flagged
