@@ -61,7 +61,7 @@ test "a signal discards the order" {
 
 test "an order that can't be printed isn't a success" {
   var picker = Picker(drawing.parse(part))
-  picker.append_selected()
+  picker.insert_selected()
   Stdout.lost = true
   expect print_order(picker) == 1
   expect Log.lines.size == 1 and Log.lines[0].starts_with("seam-order: can't print the order: ")

@@ -33,7 +33,15 @@ type Marks = List<Mark>
 
 const names: [Str; 6] = ["rib", "rib 1", "rib 10", "web", "Wébé 1-B", "1 rib"]
 type Which = Int where 0 <= it < 6
-type Step = pick(Which) | remove
+
+table Move | key: Str {
+  left     | "\x1b[D"
+  right    | "\x1b[C"
+  home     | "\x1b[H"
+  end      | "\x1b[F"
+}
+
+type Step = pick(Which) | remove | move(Move)
 type Steps = List<Step> where it.size <= 12
 
 data Laid { which: Which, path: List<Mark>, is_reversed: Bool, needs_tab: Bool }
@@ -84,6 +92,13 @@ fn lay(which: Which, seams: [Marks], earlier: [Laid]) -> Laid {
 
     (stops_on_corner(way.path, seams), travel)
   }) else panic("there are two ways")
+}
+
+// Picks the same seams again in sequence, from an empty order.
+fn picked_afresh(order: [Laid], seams: [Marks]) -> List<Laid> {
+  var again = List<Laid>()
+  for laid in order { again.push(lay(laid.which, seams, again)) }
+  again
 }
 
 fn Laid.direction(self) -> Str {
@@ -170,25 +185,29 @@ test "a session gives the order that the model does" (
   seams = drawn.map(marks => with_detour(marks))
   var picker = Picker(drawing.parse(drawing_text(seams, is_flat)))
   var session = ui.Session.new((80, 24))
-  var order = List<Laid>()
+  var model = Model { seams }
   for step in steps {
     match step {
-      :pick(which) if order.any(laid => laid.which == which) =>
+      :pick(which) if model.order.any(laid => laid.which == which) =>
         session.send_keys("{names[which]}\r" + "\x7f".repeat(names[which].char_count()))
       :pick(which) => {
         session.send_keys("{names[which]}\r")
-        order.push(lay(which, seams, order))
+        model.insert(which)
       }
       :remove => {
         session.send_keys("\x7f")
-        _ = order.pop()
+        model.remove()
+      }
+      :move(move) => {
+        session.send_keys(move.key)
+        model.move(move)
       }
     }
   }
 
   frame = session.render((edit provider) => with ui.View = edit provider { view.show(edit picker) })
-  expect report.text(picker.order) == expected_report(order)
-  expect frame.text().contains(total_line(order))
+  expect report.text(picker.order) == expected_report(model.order)
+  expect frame.text().contains(total_line(model.order))
 }
 
 // What the programmer sees, read back from the screen.
@@ -203,7 +222,7 @@ data Sight {
 
 fn look(frame: tui.Frame) -> Sight {
   lines = frame.text().lines()
-  panes = lines[1..lines.size - 3].map(line => line.split_text("│").map(cell => cell.trim()))
+  panes = lines[1..lines.size - 4].map(line => line.split_text("│").map(cell => cell.trim()))
   listed = panes[2..].map(row => Text(row[1]))
   offered = listed.filter(name => names.has(name))
   notice = listed[offered.size..].join(" ").trim()
@@ -212,30 +231,60 @@ fn look(frame: tui.Frame) -> Sight {
   order =
     panes.map(row => Text(row[3])).filter(line => not line.is_empty() and not line.starts_with("─"))
   highlighted = ui.highlighted_text(frame).trim()
-  Sight { offered, notice, lit, highlighted, order, next: lines[lines.size - 2] }
+  Sight { offered, notice, lit, highlighted, order, next: lines[lines.size - 3] }
 }
 
 // The model doesn't rank, so it takes the order of the matches from the screen, once that's
 // checked.
-type Model { seams: List<Marks>, order: List<Laid> = [], typed: Text = "", row: Size = 0 }
+type Model {
+  seams: List<Marks>,
+  order: List<Laid> = [],
+  at: Size = 0,
+  typed: Text = "",
+  row: Size = 0,
+}
 
 fn Model.next_weld(self, offered: [Text]) -> Laid? {
   name = try offered.get(@row)
   which = names.find(name) else panic("only names are offered")
-  lay(which, @seams, @order)
+  lay(which, @seams, @order[..@at])
+}
+
+fn Model.insert(edit self, which: Which) {
+  @order.insert(@at, lay(which, @seams, []))
+  @order = picked_afresh(@order, @seams)
+  @at += 1
+}
+
+fn Model.remove(edit self) {
+  if @at == 0 { return }
+  @at -= 1
+  _ = @order.remove(@at)
+  @order = picked_afresh(@order, @seams)
+}
+
+fn Model.move(edit self, move: Move) {
+  match move {
+    :left => if @at > 0 { @at -= 1 }
+    :right => if @at < @order.size { @at += 1 }
+    :home => @at = 0
+    :end => @at = @order.size
+  }
 }
 
 fn Model.retype(edit self, take typed: Text) { (@typed, @row) = (typed, 0) }
 
 fn Model.press(edit self, keys: Str, offered: [Text]) {
+  if Move.all.first_where(move => move.key == keys) is some(move) { return @move(move) }
+
   match keys {
     "\r" => if @next_weld(offered) is some(laid) {
-      @order.push(laid)
+      @insert(laid.which)
       @retype("")
     }
     "\x7f" => {
       var typed = copy @typed
-      if typed.pop() is none { _ = @order.pop() }
+      if typed.pop() is none { @remove() }
       @retype(typed)
     }
     "\x1b" => @retype("")
@@ -248,6 +297,7 @@ fn Model.press(edit self, keys: Str, offered: [Text]) {
 fn Model.order_pane(self) -> List<Text> {
   var lines = List<Text>()
   for index, laid in @order {
+    if index == @at { lines.push("> next seam goes here") }
     if index > 0 {
       lines.push(travel_line(end_of(@order[index - 1].path), laid.path[0]))
     }
@@ -266,7 +316,7 @@ fn Model.preview_line(self, offered: [Text]) -> Text {
   laid = @next_weld(offered) else return ""
   var line = "Next: {names[laid.which]}, {laid.direction()}"
   if laid.needs_tab { line.add(", needs a run-off tab") }
-  if @order.last() is some(last) {
+  if @order[..@at].last() is some(last) {
     line.add(", travel {in_millimeters(micrometers(end_of(last.path), laid.path[0]))}")
   }
 
@@ -334,8 +384,8 @@ test "after each key, the screen shows what the model does" (seed: u64, grid: Gr
   for _ in names { seams.push(random_seam(edit rng, grid)) }
 
   var picker = Picker(drawing.parse(drawing_text(seams, false))), model = Model { seams }
-  var session = ui.Session.new((120, 38))
-  for _ in 0..30 {
+  var session = ui.Session.new((120, 40))
+  for _ in 0..40 {
     sight = look(session.render((edit provider) => with ui.View = edit provider {
       view.show(edit picker)
     }))
@@ -343,7 +393,9 @@ test "after each key, the screen shows what the model does" (seed: u64, grid: Gr
     model.check(sight)
     expect report.text(picker.order) == expected_report(model.order)
 
-    keys = random_keys(edit rng)
+    // The model has no cursor in the letters, so it only moves when there are none.
+    moves = model.typed.is_empty() and rng.chance(0.3)
+    keys = if moves { Move.all[rng.below(4)].key } else { random_keys(edit rng) }
     session.send_keys(keys)
     model.press(keys, sight.offered)
   }

@@ -12,6 +12,8 @@ pub type Picker {
   pub readonly seams: Frozen<List<Frozen<Seam>>>,
   index: Frozen<Index>,
   pub readonly order: Order,
+  // The number of welds that the next seam goes after.
+  pub readonly insertion_point: Size = 0,
   pub readonly typed: Text = "",
   // The positions in `seams` of those that match and aren't in the order yet, the best first.
   pub readonly matches: List<Size> = [],
@@ -20,6 +22,7 @@ pub type Picker {
 }
   claim have_different_names(@seams)
   claim is_index_of(@index, @seams)
+  claim @insertion_point <= @order.welds.size
   claim @selected < @matches.size or @selected == 0
   // A seam that's in the order is never on offer.
   claim every position in @matches { position < @seams.size and not @order.has(@seams[position]) }
@@ -50,8 +53,8 @@ pub type Picker {
   claim every method {
     identical(@seams, old @seams)
       and (identical(@order.welds, old @order.welds)
-        or has_one_more(old @order.welds, @order.welds, (old @order.welds).size)
-        or has_one_more(@order.welds, old @order.welds, @order.welds.size))
+        or has_one_more(old @order.welds, @order.welds, old @insertion_point)
+        or has_one_more(@order.welds, old @order.welds, @insertion_point))
   }
 
 spec fn is_index_of(index: Index, seams: [Frozen<Seam>]) -> Bool {
@@ -106,6 +109,7 @@ pub fn Picker.repeated_row(self) -> Size? {
 
 pub fn Picker.search(edit self, take typed: Text) {
   claim identical(@order, old @order) and @typed == old typed and @selected == 0
+  claim @insertion_point == old @insertion_point
 
   @matches = offers(@seams, @index, @order, typed)
   @typed = typed
@@ -120,36 +124,59 @@ pub fn Picker.select(edit self, row: Size) {
   @selected = row
 }
 
+pub fn Picker.move_to(edit self, insertion_point: Size) {
+  require insertion_point <= @order.welds.size
+
+  claim identical(self, Picker { ..old self, insertion_point })
+
+  @insertion_point = insertion_point
+}
+
 pub fn Picker.match_at(self, row: Size) -> Frozen<Seam>? { @seams[try @matches.get(row)] }
 
-// The weld that `append_selected` would add.
+// The weld that `insert_selected` would add.
 pub fn Picker.preview(self) -> Weld? {
   claim (result is none) == @matches.is_empty()
   claim if result is some(weld) { identical(weld.seam, @seams[@matches[@selected]]) }
 
-  @order.weld_at(@order.welds.size, try @match_at(@selected))
+  @order.weld_at(@insertion_point, try @match_at(@selected))
 }
 
-pub fn Picker.append_selected(edit self) {
+pub fn Picker.insert_selected(edit self) {
   claim if (old self).preview() is some(weld) {
-    identical(@order.welds, old @order.welds + [weld]) and @typed == "" and @selected == 0
+    has_one_more(old @order.welds, @order.welds, old @insertion_point)
+      and identical(@order.welds[old @insertion_point], weld)
+      and @insertion_point == old @insertion_point + 1
+      and @typed == ""
+      and @selected == 0
   } else {
     identical(self, old self)
   }
 
   seam = @match_at(@selected) else return
-  _ = @order.insert(@order.welds.size, seam)  // It's accepted, since it was on offer.
-  proof one_fewer_left(@seams, old @order, @order)
+  _ = @order.insert(@insertion_point, seam)  // It's accepted, since it was on offer.
+  proof one_fewer_left(@seams, old @order, @order, @insertion_point)
+  @insertion_point += 1
   @matches = offers(@seams, @index, @order, "")
   @typed = ""
   @selected = 0
 }
 
-pub fn Picker.remove_last(edit self) {
-  claim identical(@order.welds, (old @order.welds)[..max((old @order.welds).size - 1, 0)])
+// Removes the seam just before the insertion point, if there's one.
+pub fn Picker.remove_previous(edit self) {
+  claim @insertion_point == max(old @insertion_point - 1, 0)
+  claim if old @insertion_point == 0 {
+    identical(@order.welds, old @order.welds)
+  } else {
+    has_one_more(@order.welds, old @order.welds, @insertion_point)
+  }
 
-  if not @order.welds.is_empty() { @order.remove(@order.welds.size - 1) }
-  proof one_fewer_left(@seams, @order, old @order)
+  if @insertion_point > 0 {
+    @insertion_point -= 1
+    @order.remove(@insertion_point)
+    proof one_fewer_left(@seams, @order, old @order, @insertion_point)
+  }
+
   @matches = offers(@seams, @index, @order, @typed)
   @selected = 0
 }
@@ -160,9 +187,9 @@ pub fn Picker.seams_left(self) -> Int {
   @seams.size - @order.welds.size
 }
 
-proof fn one_fewer_left(seams: [Frozen<Seam>], shorter: Order, longer: Order) {
+proof fn one_fewer_left(seams: [Frozen<Seam>], shorter: Order, longer: Order, extra: Int) {
   require have_different_names(seams)
-  require identical(shorter.welds, longer.welds[..max(longer.welds.size - 1, 0)])
+  require has_one_more(shorter.welds, longer.welds, extra)
   require every weld in longer.welds {
     any seam in seams { identical(seam, weld.seam) }
   }
@@ -170,8 +197,7 @@ proof fn one_fewer_left(seams: [Frozen<Seam>], shorter: Order, longer: Order) {
   claim seams.count(seam => not shorter.has(seam)) + shorter.welds.size
     == seams.count(seam => not longer.has(seam)) + longer.welds.size
 
-  if longer.welds.last() is some(last)
-      and seams.find_where(seam => seam.name == last.seam.name) is some(at) {
+  if seams.find_where(seam => seam.name == longer.welds[extra].seam.name) is some(at) {
     count_differs_at(seams, at, seam => not shorter.has(seam), seam => not longer.has(seam))
   }
 }

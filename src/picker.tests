@@ -10,27 +10,27 @@ test "the best match is appended, and isn't offered again until it's removed" {
   picker.search("web")
   expect picker.offered() == ["web-back", "web-front"]
 
-  picker.append_selected()
+  picker.insert_selected()
   expect picker.ordered() == ["web-back"] and picker.typed == "" and picker.seams_left() == 5
 
   picker.search("web")
   expect picker.offered() == ["web-front"]
 
-  picker.remove_last()
+  picker.remove_previous()
   expect picker.ordered().is_empty() and picker.offered() == ["web-back", "web-front"]
 }
 
 test "nothing is appended if nothing matches" {
   var picker = Picker(bracket())
   picker.search("zz")
-  picker.append_selected()
+  picker.insert_selected()
   expect picker.ordered().is_empty() and picker.typed == "zz" and picker.preview() is none
 }
 
 test "the preview is the weld that's appended" {
   var picker = Picker(bracket())
   while picker.preview() is some(weld) {
-    picker.append_selected()
+    picker.insert_selected()
     expect picker.order.welds.last() == weld
   }
 
@@ -41,7 +41,7 @@ test "the selected match is appended, and the selection goes back to the top" {
   var picker = Picker(bracket())
   picker.search("gusset")
   picker.select(1)
-  picker.append_selected()
+  picker.insert_selected()
   expect picker.ordered() == ["gusset-right"] and picker.selected == 0
 }
 
@@ -62,7 +62,7 @@ test "a full name and Enter append that seam or nothing, among similar names" (s
       " {name.replace(" ", "\u{a0} ")} ",
     ]
     picker.search(spellings[rng.below(3)])
-    picker.append_selected()
+    picker.insert_selected()
     expected.push_unique(name)
     expect picker.ordered() == expected
   }

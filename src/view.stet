@@ -2,12 +2,13 @@
 import extra/term_ui as ui
 import extra/tui { Style, StyledRange }
 import ./geometry { distance }
-import ./order { Order }
+import ./order { Order, has_one_more }
 import ./picker { Picker }
 import ./search
 import ./wording
 
 const lit = Style { color: :yellow, bold: true, underline: true }
+const marker = Style { color: :green, bold: true }
 const muted = Style { dim: true }
 const warning = Style { color: :red, bold: true }
 
@@ -26,34 +27,34 @@ pub fn show(edit picker: Picker) {
       match_list(edit picker)
     })
 
-    ui.panel("Order", width: :fill, padding: (1, 0), () => order_list(picker.order))
+    ui.panel("Order", width: :fill, padding: (1, 0), () => order_list(picker))
   })
 
   preview_line(picker)
-  help_line(picker)
+  help_lines(picker)
 }
 
 // Takes the keys that the search box would otherwise get. Returns false for the rest.
 fn handle_key(edit picker: Picker, event: tui.Event) -> Bool {
   spec before = (old picker).order.welds
+  spec at = (old picker).insertion_point
   spec is_enter = event is :key(:enter, :plain)
   spec is_backspace = event is :key(:backspace, :plain) | :key(:char('h'), :ctrl)
-  spec appends = is_enter and not (old picker).matches.is_empty()
-  spec removes = is_backspace and (old picker).typed.is_empty() and not before.is_empty()
+  spec inserts = is_enter and not (old picker).matches.is_empty()
+  spec removes = is_backspace and (old picker).typed.is_empty() and at > 0
 
-  // Enter appends the selected match, Backspace removes the last seam unless there's a letter to
-  // delete, and no other key changes the order.
-  claim if appends {
-    picker.order.welds.size == before.size + 1
-      and identical(picker.order.welds[..before.size], before)
+  // Enter inserts the selected match, Backspace removes the seam before the insertion point unless
+  // there's a letter to delete, and no other key changes the order.
+  claim if inserts {
+    has_one_more(before, picker.order.welds, at)
       and identical(
-        picker.order.welds[before.size].seam,
+        picker.order.welds[at].seam,
         (old picker).seams[(old picker).matches[(old picker).selected]],
       )
   }
 
-  claim if removes { identical(picker.order.welds, before[..before.size - 1]) }
-  claim if not appends and not removes { identical(picker.order.welds, before) }
+  claim if removes { has_one_more(picker.order.welds, before, at - 1) }
+  claim if not inserts and not removes { identical(picker.order.welds, before) }
 
   // Only Ctrl-D finishes.
   claim (ui.quit called) == (event is :key(:char('d'), :ctrl))
@@ -61,8 +62,14 @@ fn handle_key(edit picker: Picker, event: tui.Event) -> Bool {
   match event {
     // Some terminals send Backspace as Ctrl-H.
     :key(:backspace, :plain) | :key(:char('h'), :ctrl) if picker.typed.is_empty() =>
-      picker.remove_last()
-    :key(:enter, :plain) => picker.append_selected()
+      picker.remove_previous()
+    :key(:left, :plain) if picker.typed.is_empty() =>
+      picker.move_to(max(picker.insertion_point - 1, 0))
+    :key(:right, :plain) if picker.typed.is_empty() =>
+      picker.move_to(min(picker.insertion_point + 1, picker.order.welds.size))
+    :key(:home, :plain) if picker.typed.is_empty() => picker.move_to(0)
+    :key(:end, :plain) if picker.typed.is_empty() => picker.move_to(picker.order.welds.size)
+    :key(:enter, :plain) => picker.insert_selected()
     :key(:escape, :plain) => picker.search("")
     :key(:char('d'), :ctrl) => ui.quit()
     else => return false
@@ -105,24 +112,32 @@ fn lit_name(name: Str, typed: Str) -> List<tui.Run> {
   tui.styled_runs(name, ranges)
 }
 
-fn order_list(order: Order) {
-  count = order.welds.size
+fn order_list(picker: Picker) {
+  (count, at) = (picker.order.welds.size, picker.insertion_point)
   ui.with_size((_, rows) => {
     ui.intercept_keys(event => turn_page(event, rows))
-    ui.scroll_list(
-      "order",
-      count,
-      follows_end: true,
-      takes_focus: false,
-      row => order_item(order, row),
-    )
+    ui.scroll_list("order", count, follows_end: true, takes_focus: false, row => {
+      if row == at { ui.text("> next seam goes here", style: marker) }
+      order_item(picker.order, row)
+    })
+
+    // The order changes at the insertion point, so that has to be in view even after paging. The
+    // same key can make the preview wrap, and the list's new height is only known a pass later.
+    place = if at == count { "end of {count}" } else { "{at} of {count} in {rows}" }
+    if ui.has_changed("place", place) { scroll_to_middle(at, count, rows) }
   })
 
-  // The order changes at its end, so that has to be in view even if the list was scrolled up.
-  if ui.has_changed("count", "{count}") { ui.scroll_to("order", count) }
-
   ui.separator()
-  ui.label("Total travel {order.travel()} mm", style: Style { bold: true })
+  ui.label("Total travel {picker.order.travel()} mm", style: Style { bold: true })
+}
+
+// Scrolls so that the seams on both sides of the insertion point can be seen.
+fn scroll_to_middle(at: Size, count: Size, rows: Size) {
+  ui.scroll_to("order", at)
+
+  // That's the top, unless too few seams follow to fill the list. Each has at least four rows.
+  most_rows_above = max(rows - 4 * (count - at), 0)
+  if most_rows_above < rows / 2 { ui.scroll_by("order", most_rows_above - rows / 2) }
 }
 
 // Takes the page keys, which the list of matches would otherwise get.
@@ -155,14 +170,20 @@ fn preview_line(picker: Picker) {
   weld = picker.preview() else return ui.label("")
   var facts = "Next: {weld.seam.name}, {wording.direction(weld)}"
   if weld.needs_run_off_tab { facts.add(", {wording.tab_flag}") }
-  if picker.order.torch_before(picker.order.welds.size) is some(from) {
+  if picker.order.torch_before(picker.insertion_point) is some(from) {
     facts.add(", travel {distance(from, weld.start())} mm")
   }
 
   ui.text(facts)
 }
 
-fn help_line(picker: Picker) {
-  erases = if picker.typed.is_empty() { "remove last seam" } else { "delete letter" }
-  ui.text("Enter append  Backspace {erases}  PgUp/PgDn scroll  Ctrl-D finish", style: muted)
+fn help_lines(picker: Picker) {
+  (erases, moves) = if picker.typed.is_empty() {
+    ("remove previous seam", "the insertion point")
+  } else {
+    ("delete letter", "in the letters")
+  }
+
+  ui.text("Enter insert  Backspace {erases}  PgUp/PgDn scroll  Ctrl-D finish", style: muted)
+  ui.text("Left/Right/Home/End move {moves}", style: muted)
 }

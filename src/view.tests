@@ -1,7 +1,12 @@
+import random
 import ./fixtures { bracket, seams_of }
 
 const backspace = "\x7f"
 const down = "\x1b[B"
+const left = "\x1b[D"
+const right = "\x1b[C"
+const home = "\x1b[H"
+const end = "\x1b[F"
 const escape = "\x1b"
 const page_up = "\x1b[5~"
 const page_down = "\x1b[6~"
@@ -27,7 +32,7 @@ fn order_after(keys: Str) -> List<Text> {
 }
 
 test "the screen shows the matches, the order, its travel and its tabs" {
-  var screen = Screen((80, 18))
+  var screen = Screen((80, 19))
   expect screen.press("wf\rwb\rlug\rg").text() == """
     ╭ Seams: 3 left ───────────╮╭ Order ───────────────────────────────────────────╮
     │ g                        ││ 1. web-front                                     │
@@ -46,7 +51,8 @@ test "the screen shows the matches, the order, its travel and its tabs" {
     │                          ││ Total travel 154.309 mm                          │
     ╰──────────────────────────╯╰──────────────────────────────────────────────────╯
     Next: gusset-left, reversed, travel 89.582 mm
-    Enter append  Backspace delete letter  PgUp/PgDn scroll  Ctrl-D finish
+    Enter insert  Backspace delete letter  PgUp/PgDn scroll  Ctrl-D finish
+    Left/Right/Home/End move in the letters
     """
 }
 
@@ -71,7 +77,7 @@ test "Enter can't append a seam twice, or one that doesn't match" {
 
 fn screen_with_ribs() -> Screen {
   seams = seams_of("seam base, 0 0, 9 0, seam rib 1, 1 0, 1 9, seam rib 10, 2 0, 2 9")
-  Screen { picker: Picker(seams), session: ui.Session.new((80, 13)) }
+  Screen { picker: Picker(seams), session: ui.Session.new((80, 14)) }
 }
 
 test "a name that's typed again appends nothing, and can be typed on" {
@@ -91,7 +97,8 @@ test "a name that's typed again appends nothing, and can be typed on" {
     │                          ││ Total travel 8.000 mm                            │
     ╰──────────────────────────╯╰──────────────────────────────────────────────────╯
 
-    Enter append  Backspace delete letter  PgUp/PgDn scroll  Ctrl-D finish
+    Enter insert  Backspace delete letter  PgUp/PgDn scroll  Ctrl-D finish
+    Left/Right/Home/End move in the letters
     """
 
   _ = screen.press("0\r")
@@ -139,7 +146,7 @@ test "a long order scrolls, and a change brings its end back into view" {
 }
 
 test "paging skips no row, even on a short screen" {
-  var screen = Screen((80, each(7..14)))
+  var screen = Screen((80, each(8..15)))
   var seen = screen.press("\r".repeat(6)).text()
   for _ in 0..24 { seen.add(screen.press(page_up).text()) }
   expect seen.contains(wording.tab_flag) and bracket().all(seam => seen.contains(". {seam.name}"))
@@ -148,7 +155,24 @@ test "paging skips no row, even on a short screen" {
 type Choices = List<u8> where it.size <= 40
 
 test "whatever is pressed, each seam is either in the order or on offer" (choices: Choices) {
-  keys = ["\r", "\r", backspace, down, "\x1b[A", page_up, "\t", "\x15", "g", "e", " ", "é"]
+  keys = [
+    "\r",
+    "\r",
+    backspace,
+    down,
+    "\x1b[A",
+    page_up,
+    "\t",
+    "\x15",
+    "g",
+    "e",
+    " ",
+    "é",
+    left,
+    right,
+    home,
+    end,
+  ]
   var screen = Screen()
   for choice in choices { _ = screen.press(keys[choice % keys.size]) }
   _ = screen.press(escape)
@@ -160,4 +184,69 @@ test "whatever is pressed, each seam is either in the order or on offer" (choice
 test "a screen of any size can be drawn" (columns: u8, rows: u8) {
   var screen = Screen((Int(columns), Int(rows)))
   _ = screen.press("wf\rlug\rg")
+}
+
+fn check_scrolling(seed: u64) {
+  var rng = random.new(seed)
+
+  // Long names wrap, in the order and on the line for the next seam.
+  part = List.filled_by(12, i => "seam {i}{" long".repeat(rng.below(20))}, 0 {i}, 9 {i}").join(",")
+  var screen = Screen {
+    picker: Picker(seams_of(part)),
+    session: ui.Session.new((80, rng.between(9, 30))),
+  }
+
+  _ = screen.press("\r".repeat(6))
+
+  keys = ["\r", "\r", backspace, left, left, right, home, end, page_up, page_down]
+  for _ in 0..20 {
+    before = (screen.picker.insertion_point, screen.ordered())
+    shown = screen.press(keys[rng.below(keys.size)]).text()
+    if (screen.picker.insertion_point, screen.ordered()) != before {
+      is_at_end = screen.picker.insertion_point == screen.ordered().size
+      expect shown.contains("> next seam goes here") != is_at_end
+    }
+  }
+}
+
+test "the insertion point is in view after it moves or the order changes" (seed: u64) {
+  check_scrolling(seed)
+}
+
+test "the insertion point stays in view when a longer preview shortens the list" {
+  check_scrolling(14094500168820943016)
+}
+
+test "the seam before the insertion point is in view with it" {
+  var screen = Screen((80, 15))
+  shown = screen.press("\r".repeat(6) + each(left.repeat(3), home + right.repeat(3))).text()
+  expect shown.contains("3. gusset-left") and shown.contains("> next seam goes here")
+}
+
+test "the screen shows the insertion point, and the next seam's travel from there" {
+  var screen = Screen((80, 16))
+  expect screen.press("wf\rlug\r{left}").text() == """
+    ╭ Seams: 4 left ───────────╮╭ Order ───────────────────────────────────────────╮
+    │ Type part of a name      ││ 1. web-front                                     │
+    │ ──────────────────────── ││    as drawn, 200.000 mm long                     │
+    │ web-back                 ││    (20, 60, 0) → (220, 60, 0)                    │
+    │ gusset-left              ││ > next seam goes here                            │
+    │ gusset-right             ││ travel 144.309 mm by (-80, 5, 120)               │
+    │ boss                     ││ 2. lug                                           │
+    │                          ││    reversed, 40.000 mm long                      │
+    │                          ││    (140, 65, 120) → (100, 65, 120)               │
+    │                          ││    needs a run-off tab                           │
+    │                          ││ ──────────────────────────────────────────────── │
+    │                          ││ Total travel 144.309 mm                          │
+    ╰──────────────────────────╯╰──────────────────────────────────────────────────╯
+    Next: web-back, reversed, travel 10.000 mm
+    Enter insert  Backspace remove previous seam  PgUp/PgDn scroll  Ctrl-D finish
+    Left/Right/Home/End move the insertion point
+    """
+}
+
+test "with letters typed, Left, Right, Home and End move in the letters" {
+  var screen = Screen()
+  _ = screen.press("wf\rwb\r{left}us{home}g{right}{right}{left}s{end}e")
+  expect screen.picker.typed == "gusse" and screen.picker.insertion_point == 1
 }
