@@ -1,23 +1,46 @@
-// seam-order DRAWING
+// seam-order DRAWING [--order FILE]
 //
 // Lets a welding cell's programmer put a drawing's seams in order, and then prints that order.
 import cli
 import io
 import screen_io { ScreenIo }
+import system
 import terminal
 import extra/term_ui as ui
 import ./drawing
+import ./name_list
 import ./picker { Picker }
 import ./report
+import ./seam { Seam }
 import ./view
 
 // Picks the order in which a robot welds the seams in DRAWING, and prints it at Ctrl-D.
-data Options { drawing: cli.File }
+data Options {
+  drawing: cli.File,
+  order: cli.File?,  // start with the order in FILE
+}
 
-Options is cli.Cli { drawing as "DRAWING" }
+Options is cli.Cli { drawing as "DRAWING", order as "--order FILE" }
 
 // How long the program has to finish after a signal such as SIGTERM.
 const time_to_stop = 5s
+
+// Returns none, after saying why, if the file can't be read or has bad lines.
+fn read_order(file: cli.File, seams: [Seam]) -> List<Size>? {
+  names = io.read_text(file.path()) catch e {
+    if e.reason is :missing { return some([]) }
+    Log.line("seam-order: {system.unquoted_line(e.unquoted())}")
+    return none
+  }
+
+  name_list.parse(names, seams) catch bad {
+    for line in bad.lines {
+      Log.line("seam-order: {system.unquoted_line("{file.text()}: {line.message()}")}")
+    }
+
+    return none
+  }
+}
 
 fn run_on_screen(edit picker: Picker) -> ui.Ending {
   // Standard output may be the file that the order is to go in.
@@ -68,7 +91,13 @@ fn main() -> u8 {
     return io.report(1, "seam-order: line {mistake.line_number}: {mistake.problem.message}")
   }
 
-  var picker = Picker(seams)
+  opened: List<Size> = if options.order is some(file) {
+    read_order(file, seams) else return 1
+  } else {
+    []
+  }
+
+  var picker = Picker(seams, opened)
   ending = run_on_screen(edit picker) catch e {
     return io.report(1, "seam-order: can't use the terminal: {e}")
   }

@@ -20,8 +20,16 @@ pub fn text(order: Order) -> Text {
   names
 }
 
+pub spec fn are_different_positions(positions: [Size], count: Int) -> Bool {
+  every i, position in positions {
+    position < count and every j in 0..i { positions[j] != position }
+  }
+}
+
 // Returns the positions in `seams` of those that are named.
 pub fn parse(names: Str, seams: [Seam]) -> List<Size> {
+  claim if succeeds { are_different_positions(result, seams.size) }
+
   var by_key = Map<Text, Size>()
   for position, seam in seams { by_key[name_key(seam.name)] = position }
 

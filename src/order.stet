@@ -32,7 +32,18 @@ pub spec fn has_one_more(shorter: [Weld], longer: [Weld], at: Int) -> Bool {
     and every i in at..shorter.size { identical(longer[i + 1].seam, shorter[i].seam) }
 }
 
-pub fn Order.new(take corners: Corners) -> Order { Order { corners } }
+pub fn Order.new(take corners: Corners, seams: [Frozen<Seam>] = []) -> Order {
+  proved require every i in 0..seams.size {
+    every j in 0..i { seams[i].name != seams[j].name }
+  }
+
+  claim identical(result.corners, old corners) and result.welds.size == seams.size
+  claim every i, seam in seams { identical(result.welds[i].seam, seam) }
+
+  var welds = List<Weld>()
+  for seam in seams { welds.push(Weld(seam, corners, last_stop(welds))) }
+  Order { corners, welds }
+}
 
 pub spec fn Order.has(self, seam: Seam) -> Bool {
   any weld in @welds { weld.seam.name == seam.name }

@@ -2,6 +2,7 @@
 import ./corners { Corners, is_near_a_mark }
 import ./drawing { have_different_names }
 import ./geometry { Point }
+import ./name_list { are_different_positions }
 import ./order { Order, has_one_more }
 import ./seam { Seam, name_key }
 import ./search { Index }
@@ -62,19 +63,30 @@ spec fn is_index_of(index: Index, seams: [Frozen<Seam>]) -> Bool {
     and every i, seam in seams { index.name_keys()[i] == name_key(seam.name) }
 }
 
-pub fn Picker.new(take seams: List<Seam>) -> Picker {
-  proved require have_different_names(seams)
+// The order starts with the seams at the positions in `opened`.
+pub fn Picker.new(take seams: List<Seam>, opened: [Size] = []) -> Picker {
+  proved require have_different_names(seams) and are_different_positions(opened, seams.size)
 
-  claim result.order.welds.is_empty() and result.seams.size == (old seams).size
+  claim result.seams.size == (old seams).size
   claim every i, seam in old seams { identical(result.seams[i], Frozen.of(seam)) }
+  claim result.order.welds.size == opened.size and result.insertion_point == opened.size
+  claim every i, position in opened {
+    identical(result.order.welds[i].seam, result.seams[position])
+  }
 
   index = Index(seams.map(seam => seam.name))
   var shared = List<Frozen<Seam>>()
   for seam in take seams { shared.push(Frozen.of(seam)) }
 
-  order = Order(Corners(shared))
+  order = Order(Corners(shared), opened.map(position => shared[position]))
   matches = offers(shared, index, order, "")
-  Picker { seams: Frozen.of(shared), index: Frozen.of(index), order, matches }
+  Picker {
+    seams: Frozen.of(shared),
+    index: Frozen.of(index),
+    order,
+    insertion_point: opened.size,
+    matches,
+  }
 }
 
 fn offers(seams: [Frozen<Seam>], index: Index, order: Order, typed: Str) -> List<Size> {

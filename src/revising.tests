@@ -1,0 +1,137 @@
+// Opens, changes and saves orders with the real main, on a simulated machine.
+import extra/tui
+import server/scenarios { CommandResult, HostProcess, read_file, start_command, write_file }
+import ./main
+
+const part = "seam a\n0 0\n100 0\nseam b\n0 10\n100 10\nseam c\n0 20\n100 20\n"
+  + "seam rib 1\n0 30\n100 30 corner\n"
+
+const backspace = "\x7f"
+const ctrl_d = "\x04"
+const escape = "\x1b"
+const left = "\x1b[D"
+const right = "\x1b[C"
+const home = "\x1b[H"
+const end = "\x1b[F"
+
+fn with_part(scene: fn()) {
+  scenarios.run(main.main, autostart: false, files: [("part.seams", part)], scene)
+}
+
+fn open(options: Str = "--order job.order") -> HostProcess {
+  app = start_command("part.seams {options}", has_piped_output: true, has_terminal: true)
+  scenarios.wait(1s)
+  app
+}
+
+// Returns the screen after these keys.
+fn press(app: HostProcess, keys: Str) -> Text {
+  app.type_text(keys)
+  scenarios.wait(1s)
+  var pane = tui.Pane.new(80, 24, 0)
+  _ = pane.push(app.terminal_output().bytes)
+  pane.frame(0).text()
+}
+
+// The lines in one of the screen's two panes.
+fn pane(screen: Str, side: Int) -> List<Text> {
+  screen.lines()
+    .filter_map(line => line.split_text("│").get(1 + 2 * side).map(cell => Text(cell.trim())))
+    .filter(line => not line.is_empty() and not line.starts_with("─"))
+}
+
+fn offered(screen: Str) -> List<Text> { pane(screen, 0).split_off(1) }
+
+// The order on the screen, without its lengths, points and gaps.
+fn ordered(screen: Str) -> Text {
+  pane(screen, 1)
+    .filter(line => not line.starts_with("travel") and not line.starts_with("("))
+    .map(line => Text(line.cut(',').0))
+    .join(" ")
+}
+
+// The printed order, without its points and gaps.
+fn printed(app: HostProcess) -> Text {
+  app.stdout()
+    .lines()
+    .filter(line => not line.starts_with("travel") and not line.starts_with(" "))
+    .map(line => Text(line.cut(',').0))
+    .join(" ")
+}
+
+test "an order is opened, and a seam is put into its middle" with scenarios {
+  with_part(() => {
+    write_file("job.order", " A\r\n\r\nc\r\nRIB  1\r\n")
+    app = open()
+    expect press(app, "").contains("Total travel 120.499 mm")
+    expect ordered(press(app, left + left)).starts_with("1. a as drawn > next seam goes here 2. c ")
+    expect press(app, "b").contains("Next: b, reversed, travel 10.000 mm")
+
+    app.type_text("\r" + ctrl_d)
+    expect app.wait_for_exit(1s) == 0
+    expect printed(app)
+      == "1. a: as drawn 2. b: reversed 3. c: as drawn 4. rib 1: reversed Total travel 30.000 mm"
+  })
+}
+
+test "an order is changed at its start without --order" with scenarios {
+  with_part(() => {
+    app = open("")
+    expect ordered(press(app, "a\rb\rc\r" + home + left + backspace))
+      == "> next seam goes here 1. a as drawn 2. b reversed 3. c as drawn Total travel 20.000 mm"
+    expect offered(press(app, "c")).join(" ") == "c is already number 3 in the order."
+
+    _ = press(app, escape)
+    expect ordered(press(app, right + backspace))
+      == "> next seam goes here 1. b as drawn 2. c reversed Total travel 10.000 mm"
+    expect ordered(press(app, end + "a\r"))
+      == "1. b as drawn 2. c reversed 3. a as drawn Total travel 30.000 mm"
+  })
+}
+
+test "directions and travel come from today's drawing" with scenarios {
+  with_part(() => {
+    write_file("job.order", "a\nc\n")
+    write_file("part.seams", part.replace("100 0\n", "100 0 corner\n") + "seam e\n0 40\n100 40\n")
+    screen = press(open(), "")
+    expect ordered(screen) == "1. a reversed 2. c as drawn Total travel 20.000 mm"
+    expect offered(screen) == ["b", "rib 1", "e"]
+  })
+}
+
+fn refusal(file: Str) -> Text {
+  result = scenarios.run_command("part.seams --order {file}")
+  expect result.exit_code == 1 and result.stdout.is_empty()
+  result.stderr
+}
+
+test "every bad line is listed, and the file is untouched" with scenarios {
+  with_part(() => {
+    names = "a\nrib 7\nrib 1\nr1\nRIB 1\n"
+    write_file("job.order", names)
+    expect refusal("job.order") == """
+      seam-order: job.order: line 2: the drawing has no seam named rib 7
+      seam-order: job.order: line 4: the drawing has no seam named r1
+      seam-order: job.order: line 5: rib 1 is already on line 3
+
+      """
+    expect read_file("job.order") == names
+  })
+}
+
+test "the drawing is refused as its own order" with scenarios {
+  with_part(() => {
+    expect refusal("part.seams").lines()[0]
+      == "seam-order: part.seams: line 1: the drawing has no seam named seam a"
+    expect read_file("part.seams") == part
+  })
+}
+
+test "a file that can't be read isn't taken for an empty order" with scenarios {
+  with_part(() => {
+    write_file("folder/latin.order", [u8(0xf4), '\n'])
+    file = each("folder", "folder/latin.order", "part.seams/job.order")
+    message = refusal(file)
+    expect message.starts_with("seam-order: {file}") and message.lines().size == 1
+  })
+}
