@@ -22,10 +22,10 @@ pub fn seam_of(name: Str, points: Str) -> Frozen<Seam> {
 
 // The order that Ctrl-D would print after these keys.
 pub fn printed_after(lines: Str, keys: Str) -> Text {
-  var picker = Picker(seams_of(lines)), session = ui.Session.new((80, 24))
+  var state = view.State { picker: Picker(seams_of(lines)) }, session = ui.Session.new((80, 24))
   session.send_keys(keys)
-  _ = session.render((edit provider) => with ui.View = edit provider { view.show(edit picker) })
-  report.text(picker.order)
+  _ = session.render((edit provider) => with ui.View = edit provider { view.show(edit state) })
+  report.text(state.picker.order)
 }
 
 const bracket_text: Str = embed "../examples/bracket.seams"

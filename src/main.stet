@@ -9,6 +9,7 @@ import terminal
 import extra/term_ui as ui
 import ./drawing
 import ./name_list
+import ./order_file { OrderFile }
 import ./picker { Picker }
 import ./report
 import ./seam { Seam }
@@ -17,7 +18,7 @@ import ./view
 // Picks the order in which a robot welds the seams in DRAWING, and prints it at Ctrl-D.
 data Options {
   drawing: cli.File,
-  order: cli.File?,  // start with the order in FILE
+  order: cli.File?,  // start with the order in FILE, and save it there
 }
 
 Options is cli.Cli { drawing as "DRAWING", order as "--order FILE" }
@@ -42,11 +43,11 @@ fn read_order(file: cli.File, seams: [Seam]) -> List<Size>? {
   }
 }
 
-fn run_on_screen(edit picker: Picker) -> ui.Ending {
+fn run_on_screen(edit state: view.State) -> ui.Ending {
   // Standard output may be the file that the order is to go in.
   (ending, received) = terminal.take_over_output(() => {
     terminal.full_screen(time_to_stop, screen => with ScreenIo = screen.io() {
-      ui.run(edit picker, (edit draft, edit provider) => with ui.View = edit provider {
+      ui.run(edit state, (edit draft, edit provider) => with ui.View = edit provider {
         view.show(edit draft)
       })
     })
@@ -91,19 +92,21 @@ fn main() -> u8 {
     return io.report(1, "seam-order: line {mistake.line_number}: {mistake.problem.message}")
   }
 
-  opened: List<Size> = if options.order is some(file) {
-    read_order(file, seams) else return 1
+  opened: List<Size> = if options.order is some(named) {
+    read_order(named, seams) else return 1
   } else {
     []
   }
 
-  var picker = Picker(seams, opened)
-  ending = run_on_screen(edit picker) catch e {
+  picker = Picker(seams, opened)
+  file = options.order.map(named => OrderFile(named.path(), picker.order))
+  var state = view.State { picker, file }
+  ending = run_on_screen(edit state) catch e {
     return io.report(1, "seam-order: can't use the terminal: {e}")
   }
 
   match ending {
-    :quit => print_order(picker)
+    :quit => print_order(state.picker)
     :interrupted => 130  // as a shell reports Ctrl-C
   }
 }

@@ -183,7 +183,7 @@ test "a session gives the order that the model does" (
   }
 
   seams = drawn.map(marks => with_detour(marks))
-  var picker = Picker(drawing.parse(drawing_text(seams, is_flat)))
+  var state = view.State { picker: Picker(drawing.parse(drawing_text(seams, is_flat))) }
   var session = ui.Session.new((80, 24))
   var model = Model { seams }
   for step in steps {
@@ -205,8 +205,8 @@ test "a session gives the order that the model does" (
     }
   }
 
-  frame = session.render((edit provider) => with ui.View = edit provider { view.show(edit picker) })
-  expect report.text(picker.order) == expected_report(model.order)
+  frame = session.render((edit provider) => with ui.View = edit provider { view.show(edit state) })
+  expect report.text(state.picker.order) == expected_report(model.order)
   expect frame.text().contains(total_line(model.order))
 }
 
@@ -383,15 +383,16 @@ test "after each key, the screen shows what the model does" (seed: u64, grid: Gr
   var rng = random.new(seed), seams = List<Marks>()
   for _ in names { seams.push(random_seam(edit rng, grid)) }
 
-  var picker = Picker(drawing.parse(drawing_text(seams, false))), model = Model { seams }
+  var state = view.State { picker: Picker(drawing.parse(drawing_text(seams, false))) }
+  var model = Model { seams }
   var session = ui.Session.new((120, 40))
   for _ in 0..40 {
     sight = look(session.render((edit provider) => with ui.View = edit provider {
-      view.show(edit picker)
+      view.show(edit state)
     }))
 
     model.check(sight)
-    expect report.text(picker.order) == expected_report(model.order)
+    expect report.text(state.picker.order) == expected_report(model.order)
 
     // The model has no cursor in the letters, so it only moves when there are none.
     moves = model.typed.is_empty() and rng.chance(0.3)

@@ -7,7 +7,9 @@ const part = "seam a\n0 0\n100 0\nseam b\n0 10\n100 10\nseam c\n0 20\n100 20\n"
   + "seam rib 1\n0 30\n100 30 corner\n"
 
 const backspace = "\x7f"
+const ctrl_c = "\x03"
 const ctrl_d = "\x04"
+const ctrl_s = "\x13"
 const escape = "\x1b"
 const left = "\x1b[D"
 const right = "\x1b[C"
@@ -63,7 +65,8 @@ test "an order is opened, and a seam is put into its middle" with scenarios {
   with_part(() => {
     write_file("job.order", " A\r\n\r\nc\r\nRIB  1\r\n")
     app = open()
-    expect press(app, "").contains("Total travel 120.499 mm")
+    opened = press(app, "")
+    expect opened.contains("Total travel 120.499 mm") and not opened.contains("unsaved")
     expect ordered(press(app, left + left)).starts_with("1. a as drawn > next seam goes here 2. c ")
     expect press(app, "b").contains("Next: b, reversed, travel 10.000 mm")
 
@@ -86,6 +89,13 @@ test "an order is changed at its start without --order" with scenarios {
       == "> next seam goes here 1. b as drawn 2. c reversed Total travel 10.000 mm"
     expect ordered(press(app, end + "a\r"))
       == "1. b as drawn 2. c reversed 3. a as drawn Total travel 30.000 mm"
+
+    screen = press(app, ctrl_s)
+    expect screen.contains("To save, start with --order FILE.") and not screen.contains("unsaved")
+    expect not press(app, each("b", left, "\x1b[A", "\x1b[15~")).contains("To save")
+
+    app.type_text(ctrl_d)
+    expect app.wait_for_exit(1s) == 0 and scenarios.count_files_containing("b\nc\n") == 0
   })
 }
 
@@ -133,5 +143,73 @@ test "a file that can't be read isn't taken for an empty order" with scenarios {
     file = each("folder", "folder/latin.order", "part.seams/job.order")
     message = refusal(file)
     expect message.starts_with("seam-order: {file}") and message.lines().size == 1
+  })
+}
+
+test "an order is saved, changed, abandoned and reopened" with scenarios {
+  with_part(() => {
+    app = open()
+    expect not press(app, "").contains("unsaved")
+    expect press(app, "a\rc\r").contains("unsaved") and read_file("job.order") is none
+    expect not press(app, ctrl_s).contains("unsaved")
+    expect press(app, "b\r").contains("unsaved")
+    expect not press(app, backspace).contains("unsaved")
+
+    app.type_text("b\r" + ctrl_c)
+    expect app.wait_for_exit(1s) == 130 and app.stdout().is_empty()
+    expect read_file("job.order") == "a\nc\n"
+
+    again = open()
+    again.type_text(ctrl_d)
+    expect again.wait_for_exit(1s) == 0
+    expect printed(again) == "1. a: as drawn 2. c: reversed Total travel 20.000 mm"
+    expect again.terminal_output().contains("the order leaves out 2 of 4 seams")
+  })
+}
+
+test "the same seams in another sequence are unsaved, until they're put back" with scenarios {
+  with_part(() => {
+    write_file("job.order", "a\nb\n")
+    app = open()
+    expect not press(app, home + right + end).contains("unsaved")
+    expect press(app, backspace + home + "b\r").contains("unsaved")
+    expect not press(app, backspace + end + "b\r").contains("unsaved")
+  })
+}
+
+test "saving leaves the letters and the insertion point" with scenarios {
+  with_part(() => {
+    write_file("job.order", "A\r\nC")
+    app = open()
+    expect press(app, left + "ri") == press(app, ctrl_s) and read_file("job.order") == "a\nc\n"
+
+    _ = press(app, "\r" + ctrl_s)
+    expect read_file("job.order") == "a\nrib 1\nc\n"
+  })
+}
+
+test "a signal leaves the file as it was last saved" with scenarios {
+  with_part(() => {
+    app = open()
+    _ = press(app, "a\r" + ctrl_s + "b\r")
+    app.signal(each(:term, :hup, :int, :kill))
+    expect app.wait_for_exit(10s) is not none and read_file("job.order") == "a\n"
+  })
+}
+
+test "a save that fails says why, and can be tried again" with scenarios {
+  with_part(() => {
+    app = open("--order new/job.order")
+    failed = press(app, "a\r" + ctrl_s)
+    expect failed.contains("Can't save: new/job.order: no such file or folder")
+    expect failed.contains("unsaved")
+
+    next = press(app, "b")
+    expect not next.contains("Can't save") and next.contains("unsaved")
+
+    write_file("new/other", "")
+    saved = press(app, ctrl_s)
+    expect not saved.contains("Can't save") and not saved.contains("unsaved")
+    expect read_file("new/job.order") == "a\n"
   })
 }

@@ -3,6 +3,7 @@ import extra/term_ui as ui
 import extra/tui { Style, StyledRange }
 import ./geometry { distance }
 import ./order { Order, has_one_more }
+import ./order_file { OrderFile }
 import ./picker { Picker }
 import ./search
 import ./wording
@@ -12,13 +13,23 @@ const marker = Style { color: :green, bold: true }
 const muted = Style { dim: true }
 const warning = Style { color: :red, bold: true }
 
-pub fn show(edit picker: Picker) {
-  // Only a key changes the order, or finishes.
+pub data State {
+  picker: Picker,
+  file: OrderFile? = none,
+  // Why Ctrl-S didn't save, if it was the last key.
+  notice: Text? = none,
+}
+
+pub fn show(edit state: State) {
+  // Only a key changes the order, saves it or finishes.
   claim never uses Order.insert except [handle_key]
   claim never uses Order.remove except [handle_key]
+  claim never uses files except [handle_save_key]
   claim never uses ui.quit except [handle_key]
-  claim if handle_key never called { identical(picker.order, old picker.order) }
+  claim if handle_key never called { identical(state.picker.order, old state.picker.order) }
 
+  ui.intercept_keys(event => handle_save_key(edit state, event))
+  edit picker = state.picker
   ui.intercept_keys(event => handle_key(edit picker, event))
   ui.row(() => {
     ui.panel("Seams: {picker.seams_left()} left", width: :percent(36), padding: (1, 0), () => {
@@ -27,11 +38,34 @@ pub fn show(edit picker: Picker) {
       match_list(edit picker)
     })
 
-    ui.panel("Order", width: :fill, padding: (1, 0), () => order_list(picker))
+    is_unsaved = state.file is some(file) and file.differs_from(picker.order)
+    title = if is_unsaved { "Order: unsaved" } else { "Order" }
+    ui.panel(title, width: :fill, padding: (1, 0), () => order_list(picker))
   })
 
+  if state.notice is some(notice) { ui.text(notice, style: warning) }
   preview_line(picker)
   help_lines(picker)
+}
+
+// Sees every key first, since any of them clears the notice. Returns true for Ctrl-S.
+fn handle_save_key(edit state: State, event: tui.Event) -> Bool {
+  claim identical(state.picker, old state.picker)
+  claim never uses files except [OrderFile.save]
+  claim (OrderFile.save called)
+    == (event is :key(:char('s'), :ctrl) and (old state).file is not none)
+  claim before OrderFile.save(_, order) { identical(order, old state.picker.order) }
+
+  state.notice = none
+  if event is not :key(:char('s'), :ctrl) { return false }
+
+  if edit state.file is some(file) {
+    file.save(state.picker.order) catch e { state.notice = "Can't save: {e.unquoted()}" }
+  } else {
+    state.notice = "To save, start with --order FILE."
+  }
+
+  true
 }
 
 // Takes the keys that the search box would otherwise get. Returns false for the rest.
@@ -185,5 +219,5 @@ fn help_lines(picker: Picker) {
   }
 
   ui.text("Enter insert  Backspace {erases}  PgUp/PgDn scroll  Ctrl-D finish", style: muted)
-  ui.text("Left/Right/Home/End move {moves}", style: muted)
+  ui.text("Left/Right/Home/End move {moves}  Ctrl-S save", style: muted)
 }

@@ -12,18 +12,18 @@ const page_up = "\x1b[5~"
 const page_down = "\x1b[6~"
 
 // Runs the view on the example drawing, with no terminal.
-type Screen { picker: Picker, session: ui.Session }
+type Screen { state: State, session: ui.Session }
 
 fn Screen.new(size: (Int, Int) = (80, 24)) -> Screen {
-  Screen { picker: Picker(bracket()), session: ui.Session.new(size) }
+  Screen { state: State { picker: Picker(bracket()) }, session: ui.Session.new(size) }
 }
 
 fn Screen.press(edit self, keys: Str) -> tui.Frame {
   @session.send_keys(keys)
-  @session.render((edit provider) => with ui.View = edit provider { show(edit @picker) })
+  @session.render((edit provider) => with ui.View = edit provider { show(edit @state) })
 }
 
-fn Screen.ordered(self) -> List<Text> { @picker.order.welds.map(weld => weld.seam.name) }
+fn Screen.ordered(self) -> List<Text> { @state.picker.order.welds.map(weld => weld.seam.name) }
 
 fn order_after(keys: Str) -> List<Text> {
   var screen = Screen()
@@ -52,7 +52,7 @@ test "the screen shows the matches, the order, its travel and its tabs" {
     ╰──────────────────────────╯╰──────────────────────────────────────────────────╯
     Next: gusset-left, reversed, travel 89.582 mm
     Enter insert  Backspace delete letter  PgUp/PgDn scroll  Ctrl-D finish
-    Left/Right/Home/End move in the letters
+    Left/Right/Home/End move in the letters  Ctrl-S save
     """
 }
 
@@ -77,7 +77,7 @@ test "Enter can't append a seam twice, or one that doesn't match" {
 
 fn screen_with_ribs() -> Screen {
   seams = seams_of("seam base, 0 0, 9 0, seam rib 1, 1 0, 1 9, seam rib 10, 2 0, 2 9")
-  Screen { picker: Picker(seams), session: ui.Session.new((80, 14)) }
+  Screen { state: State { picker: Picker(seams) }, session: ui.Session.new((80, 14)) }
 }
 
 test "a name that's typed again appends nothing, and can be typed on" {
@@ -98,7 +98,7 @@ test "a name that's typed again appends nothing, and can be typed on" {
     ╰──────────────────────────╯╰──────────────────────────────────────────────────╯
 
     Enter insert  Backspace delete letter  PgUp/PgDn scroll  Ctrl-D finish
-    Left/Right/Home/End move in the letters
+    Left/Right/Home/End move in the letters  Ctrl-S save
     """
 
   _ = screen.press("0\r")
@@ -126,7 +126,7 @@ test "Backspace removes the last seam, unless there's a letter to delete" {
 test "Esc clears the letters" {
   var screen = Screen()
   expect screen.press("zz").text().contains("No seam that's left")
-  expect screen.press(escape).text().contains("web-front") and screen.picker.typed == ""
+  expect screen.press(escape).text().contains("web-front") and screen.state.picker.typed == ""
 }
 
 test "the preview follows the highlighted match" {
@@ -177,7 +177,7 @@ test "whatever is pressed, each seam is either in the order or on offer" (choice
   for choice in choices { _ = screen.press(keys[choice % keys.size]) }
   _ = screen.press(escape)
 
-  offered = screen.picker.matches.map(position => screen.picker.seams[position].name)
+  offered = screen.state.picker.matches.map(position => screen.state.picker.seams[position].name)
   expect (screen.ordered() + offered).sorted() == bracket().map(seam => seam.name).sorted()
 }
 
@@ -192,7 +192,7 @@ fn check_scrolling(seed: u64) {
   // Long names wrap, in the order and on the line for the next seam.
   part = List.filled_by(12, i => "seam {i}{" long".repeat(rng.below(20))}, 0 {i}, 9 {i}").join(",")
   var screen = Screen {
-    picker: Picker(seams_of(part)),
+    state: State { picker: Picker(seams_of(part)) },
     session: ui.Session.new((80, rng.between(9, 30))),
   }
 
@@ -200,10 +200,10 @@ fn check_scrolling(seed: u64) {
 
   keys = ["\r", "\r", backspace, left, left, right, home, end, page_up, page_down]
   for _ in 0..20 {
-    before = (screen.picker.insertion_point, screen.ordered())
+    before = (screen.state.picker.insertion_point, screen.ordered())
     shown = screen.press(keys[rng.below(keys.size)]).text()
-    if (screen.picker.insertion_point, screen.ordered()) != before {
-      is_at_end = screen.picker.insertion_point == screen.ordered().size
+    if (screen.state.picker.insertion_point, screen.ordered()) != before {
+      is_at_end = screen.state.picker.insertion_point == screen.ordered().size
       expect shown.contains("> next seam goes here") != is_at_end
     }
   }
@@ -241,12 +241,12 @@ test "the screen shows the insertion point, and the next seam's travel from ther
     ╰──────────────────────────╯╰──────────────────────────────────────────────────╯
     Next: web-back, reversed, travel 10.000 mm
     Enter insert  Backspace remove previous seam  PgUp/PgDn scroll  Ctrl-D finish
-    Left/Right/Home/End move the insertion point
+    Left/Right/Home/End move the insertion point  Ctrl-S save
     """
 }
 
 test "with letters typed, Left, Right, Home and End move in the letters" {
   var screen = Screen()
   _ = screen.press("wf\rwb\r{left}us{home}g{right}{right}{left}s{end}e")
-  expect screen.picker.typed == "gusse" and screen.picker.insertion_point == 1
+  expect screen.state.picker.typed == "gusse" and screen.state.picker.insertion_point == 1
 }
