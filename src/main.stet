@@ -76,12 +76,38 @@ fn print_order(picker: Picker) -> u8 {
   0
 }
 
+// The order is printed even if it can't be saved, so that the work isn't lost.
+fn finish(edit state: view.State) -> u8 {
+  claim print_order called
+  claim if result == 0 {
+    print_order returned 0 and ((old state).file is none or OrderFile.save returned _)
+  }
+
+  claim before OrderFile.save(_, order) { identical(order, old state.picker.order) }
+  claim before print_order(picker) { identical(picker, old state.picker) }
+
+  var save_code: u8 = 0
+  if edit state.file is some(file) {
+    file.save(state.picker.order) catch e {
+      save_code =
+        io.report(1, "seam-order: can't save the order: {system.unquoted_line(e.unquoted())}")
+    }
+  }
+
+  max(save_code, print_order(state.picker))
+}
+
 fn main() -> u8 {
   // An abandoned order is never printed, and a finished one is printed if the exit code is 0.
   claim before report.text(_) { run_on_screen returned :quit }
   claim if result == 0 {
     after run_on_screen(_) returned :quit { print_order returned 0 }
   }
+
+  // Nothing is written but by a save, and there's none after Ctrl-C or a signal.
+  claim never uses files except [files.read, OrderFile.save]
+  claim never uses OrderFile.save except [run_on_screen, finish]
+  claim before finish(_) { run_on_screen returned :quit }
 
   // Apart from --help, there's no other way to succeed.
   claim if result == 0 { print_order returned 0 or cli.report called }
@@ -106,7 +132,7 @@ fn main() -> u8 {
   }
 
   match ending {
-    :quit => print_order(state.picker)
+    :quit => finish(edit state)
     :interrupted => 130  // as a shell reports Ctrl-C
   }
 }

@@ -1,6 +1,6 @@
 // Opens, changes and saves orders with the real main, on a simulated machine.
 import extra/tui
-import server/scenarios { CommandResult, HostProcess, read_file, start_command, write_file }
+import server/scenarios { HostProcess, read_file, start_command, write_file }
 import ./main
 
 const part = "seam a\n0 0\n100 0\nseam b\n0 10\n100 10\nseam c\n0 20\n100 20\n"
@@ -74,6 +74,7 @@ test "an order is opened, and a seam is put into its middle" with scenarios {
     expect app.wait_for_exit(1s) == 0
     expect printed(app)
       == "1. a: as drawn 2. b: reversed 3. c: as drawn 4. rib 1: reversed Total travel 30.000 mm"
+    expect read_file("job.order") == "a\nb\nc\nrib 1\n"
   })
 }
 
@@ -211,5 +212,72 @@ test "a save that fails says why, and can be tried again" with scenarios {
     saved = press(app, ctrl_s)
     expect not saved.contains("Can't save") and not saved.contains("unsaved")
     expect read_file("new/job.order") == "a\n"
+  })
+}
+
+test "Ctrl-D still prints an order that it can't save" with scenarios {
+  with_part(() => {
+    app = open("--order new/job.order")
+    app.type_text("a\r" + ctrl_s + ctrl_d)
+    expect app.wait_for_exit(1s) == 1 and printed(app) == "1. a: as drawn Total travel 0.000 mm"
+    expect app.terminal_output()
+      .contains("seam-order: can't save the order: new/job.order: no such file or folder")
+  })
+}
+
+test "Ctrl-D saves an order that it can't print" with scenarios {
+  with_part(() => {
+    app = open()
+    app.close_output()
+    app.type_text("a\r" + ctrl_d)
+    expect app.wait_for_exit(1s) == 1 and read_file("job.order") == "a\n"
+  })
+}
+
+test "a name like a comment is saved, and so is an empty order" with scenarios {
+  with_part(() => {
+    write_file("part.seams", part + "seam #3\n0 50\n100 50\n")
+    app = open()
+    app.type_text("#3\r" + ctrl_d)
+    expect app.wait_for_exit(1s) == 0 and read_file("job.order") == "#3\n"
+
+    again = open()
+    expect ordered(press(again, "")) == "1. #3 as drawn Total travel 0.000 mm"
+    again.type_text(backspace + ctrl_d)
+    expect again.wait_for_exit(1s) == 0 and read_file("job.order") == ""
+  })
+}
+
+test "whatever fails, the file has all of the old order or all of the new" with scenarios {
+  with_part(() => {
+    (before, after) = ("rib 1\nc\n", "b\nrib 1\nc\na\n")
+    write_file("job.order", before)
+    app = open()
+    _ = press(app, "a\r" + home + "b\r")
+
+    keys = each(ctrl_s + ctrl_c, ctrl_d)
+    code = simulate(() => {
+      app.type_text(keys)
+      app.wait_for_exit(1m)
+    })
+
+    scenarios.power_loss()
+    expect read_file("job.order") == after or (read_file("job.order") == before and code != 0)
+    expect read_file("part.seams") == part
+  })
+}
+
+test "two programs that save at once leave one whole order" with scenarios {
+  with_part(() => {
+    (first, second) = (open(), open())
+    _ = press(first, "a\rb\rc\r")
+    _ = press(second, "rib 1\r")
+    simulate(only: [], () => {
+      first.type_text(ctrl_d)
+      second.type_text(ctrl_d)
+      expect first.wait_for_exit(1m) == 0 and second.wait_for_exit(1m) == 0
+    })
+
+    expect read_file("job.order") is some("a\nb\nc\n" | "rib 1\n")
   })
 }
