@@ -29,17 +29,87 @@ pub spec fn are_different_positions(positions: [Size], count: Int) -> Bool {
 // Returns the positions in `seams` of those that are named.
 pub fn parse(names: Str, seams: [Seam]) -> List<Size> {
   claim if succeeds { are_different_positions(result, seams.size) }
+  claim if succeeds { are_named(result, seams, keys_in(lines_of(names, seams))) }
+  claim succeeds == are_all_good(lines_of(names, seams), seams)
 
-  var by_key = Map<Text, Size>()
-  for position, seam in seams { by_key[name_key(seam.name)] = position }
+  find_seams(lines_of(names, seams), seams)
+}
+
+fn lines_of(names: Str, seams: [Seam]) -> List<Str> {
+  var lines = names.split('\n').list()
 
   // Some editors begin a file with a byte order mark, but a name can begin with one too.
-  begins_with_name = by_key.has(name_key(names.cut('\n').0))
-  body = if begins_with_name { names } else { names.trim_prefix("\u{feff}") }
-  lines = body.split('\n').list()
+  if lines[0].strip_prefix("\u{feff}") is some(rest) {
+    key = name_key(lines[0])
+    if not seams.any(seam => name_key(seam.name) == key) { lines[0] = rest }
+  }
 
-  var positions = List<Size>(), first_lines = Map<Size, Int>(), bad = List<BadLine>()
+  lines
+}
+
+spec fn keys_in(lines: [Str]) -> [Text] {
+  lines.map(line => name_key(line)).filter(key => not key.is_empty())
+}
+
+spec fn are_named(positions: [Size], seams: [Seam], keys: [Text]) -> Bool {
+  positions.size == keys.size and every i, position in positions {
+    position < seams.size and name_key(seams[position].name) == keys[i]
+  }
+}
+
+// Each line is blank, or has a seam's name that no earlier line has.
+spec fn are_all_good(lines: [Str], seams: [Seam]) -> Bool {
+  every i, line in lines {
+    name_key(line).is_empty()
+      or ((any seam in seams { name_key(seam.name) == name_key(line) })
+        and every j in 0..i { name_key(lines[j]) != name_key(line) })
+  }
+}
+
+fn positions_by_key(seams: [Seam]) -> Map<Text, Size> {
+  claim every key, position in result {
+    position < seams.size and name_key(seams[position].name) == key
+  }
+
+  claim every seam in seams { result.has(name_key(seam.name)) }
+
+  var by_key = Map<Text, Size>()
+  for position, seam in seams {
+    invariant every key, found in by_key {
+      found < seams.size and name_key(seams[found].name) == key
+    }
+
+    invariant every j in 0..position { by_key.has(name_key(seams[j].name)) }
+
+    by_key[name_key(seam.name)] = position
+  }
+
+  by_key
+}
+
+fn find_seams(lines: [Str], seams: [Seam]) -> List<Size> {
+  claim if succeeds { are_different_positions(result, seams.size) }
+  claim if succeeds { are_named(result, seams, keys_in(lines)) }
+  claim succeeds == are_all_good(lines, seams)
+
+  by_key = positions_by_key(seams)
+  var positions = List<Size>(), first_lines = Map<Text, Int>(), bad = List<BadLine>()
   for index, line in lines {
+    invariant are_different_positions(positions, seams.size)
+    invariant every position in positions { first_lines.has(name_key(seams[position].name)) }
+    invariant every key, number in first_lines {
+      1 <= number <= index and name_key(lines[number - 1]) == key
+    }
+
+    invariant every j in 0..index {
+      if not name_key(lines[j]).is_empty() and by_key.has(name_key(lines[j])) {
+        first_lines.has(name_key(lines[j]))
+      }
+    }
+
+    invariant bad.is_empty() == are_all_good(lines[..index], seams)
+    invariant if bad.is_empty() { are_named(positions, seams, keys_in(lines[..index])) }
+
     (key, line_number) = (name_key(line), index + 1)
     if key.is_empty() { continue }
 
@@ -48,10 +118,10 @@ pub fn parse(names: Str, seams: [Seam]) -> List<Size> {
       continue
     }
 
-    if first_lines.get(position) is some(first_line) {
+    if first_lines.get(key) is some(first_line) {
       bad.push(BadLine { line_number, problem: :repeated(seams[position].name, first_line) })
     } else {
-      first_lines[position] = line_number
+      first_lines[key] = line_number
       positions.push(position)
     }
   }

@@ -133,3 +133,22 @@ spec fn micrometers_between(welds: [Weld]) -> Int {
   last = welds.size - 1
   micrometers_between(welds[..last]) + distance(welds[last - 1].stop(), welds[last].start()).units
 }
+
+// An order depends only on its seams and their sequence, and not on how it came to have them.
+pub proof fn same_seams_make_same_order(a: Order, b: Order) {
+  require identical(a.corners, b.corners) and a.welds.size == b.welds.size
+  require every i, weld in a.welds { identical(weld.seam, b.welds[i].seam) }
+
+  claim identical(a, b)
+
+  same_first_welds(a, b, a.welds.size)
+}
+
+proof fn same_first_welds(a: Order, b: Order, count: Size) {
+  require identical(a.corners, b.corners) and count <= a.welds.size == b.welds.size
+  require every i, weld in a.welds { identical(weld.seam, b.welds[i].seam) }
+
+  claim every i in 0..count { identical(a.welds[i], b.welds[i]) }
+
+  if count > 0 { same_first_welds(a, b, count - 1) }
+}

@@ -79,6 +79,7 @@ pub fn Picker.new(take seams: List<Seam>, opened: [Size] = []) -> Picker {
   for seam in take seams { shared.push(Frozen.of(seam)) }
 
   order = Order(Corners(shared), opened.map(position => shared[position]))
+  proof seams_left_count(shared, order.welds)
   matches = offers(shared, index, order, "")
   Picker {
     seams: Frozen.of(shared),
@@ -212,4 +213,33 @@ proof fn one_fewer_left(seams: [Frozen<Seam>], shorter: Order, longer: Order, ex
   if seams.find_where(seam => seam.name == longer.welds[extra].seam.name) is some(at) {
     count_differs_at(seams, at, seam => not shorter.has(seam), seam => not longer.has(seam))
   }
+}
+
+proof fn seams_left_count(seams: [Frozen<Seam>], welds: [Weld]) {
+  require have_different_names(seams)
+  require every i in 0..welds.size {
+    every j in 0..i { welds[i].seam.name != welds[j].seam.name }
+  }
+
+  require every weld in welds {
+    any seam in seams { identical(seam, weld.seam) }
+  }
+
+  claim seams.count(seam => not has_name(welds, seam.name)) == seams.size - welds.size
+
+  if welds.last() is some(last)
+      and seams.find_where(seam => seam.name == last.seam.name) is some(at) {
+    earlier = welds[..welds.size - 1]
+    seams_left_count(seams, earlier)
+    count_differs_at(
+      seams,
+      at,
+      seam => not has_name(earlier, seam.name),
+      seam => not has_name(welds, seam.name),
+    )
+  }
+}
+
+spec fn has_name(welds: [Weld], name: Str) -> Bool {
+  any weld in welds { weld.seam.name == name }
 }
