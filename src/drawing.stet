@@ -1,6 +1,6 @@
 // Reads a drawing's text. README.md describes the format.
 import ./geometry { Point, Vector, is_same_place }
-import ./seam { Seam, name_key }
+import ./seam { Seam, fits_a_line, name_key }
 import ./sketch { Sketch, sketch_of, sketches_in, place_in, with_point }
 
 pub table Problem   | message: LogLine {
@@ -27,9 +27,12 @@ type Reader {
   has_z: Bool? = none,
 }
   claim have_different_names(@seams)
-  claim every seam in @seams { @name_keys.has(name_key(seam.name)) }
+  claim every seam in @seams {
+    @name_keys.has(name_key(seam.name)) and fits_a_line(seam.name)
+  }
   claim if @draft is some(draft) {
     @name_keys.has(name_key(draft.name))
+      and fits_a_line(draft.name)
       and every seam in @seams { name_key(seam.name) != name_key(draft.name) }
   }
 
@@ -54,6 +57,9 @@ pub fn parse(text: Str) -> List<Seam> {
   // The seams are those of the text, in its order, each with just its own lines' points and marks.
   claim if succeeds { identical(sketches_of(result), sketches_in(text.lines())) }
   claim if succeeds { result.size > 0 and have_different_names(result) }
+  claim if succeeds {
+    every seam in result { fits_a_line(seam.name) }
+  }
 
   var reader = Reader {}
   lines = text.lines()
@@ -87,8 +93,21 @@ fn Reader.begin_seam(edit self, name: Str, line_number: Int) {
   key = name_key(name)
   if key.is_empty() { fail Problem.no_name }
   if name.chars.any(char => char.is_unsafe_to_print()) { fail Problem.unprintable_name }
+  proof line_feed_is_a_char(name)
   if not @name_keys.add(key) { fail Problem.repeated_name }
   @draft = Draft { line_number, name }
+}
+
+proof fn line_feed_is_a_char(name: Str) {
+  claim if name.has('\n') { name.chars.any(char => char == '\n') }
+
+  if name.find('\n') is some(at) {
+    utf8_chars_around(name, at, code => false)
+    utf8_chars_join(name.bytes[..at], name.bytes[at..])
+    prove identical(name.bytes[..at] + name.bytes[at..], name.bytes)
+    prove utf8_chars(name.bytes[at..])[0] == 10
+    prove utf8_chars(name)[utf8_chars(name.bytes[..at]).size] == 10
+  }
 }
 
 fn Reader.add_point(edit self, words: [Str]) {

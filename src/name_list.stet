@@ -1,7 +1,9 @@
 // An order as it's saved, which is one seam's name on each line.
 import unicode
+import ./drawing { have_different_names }
+import ./weld { Weld }
 import ./order { Order }
-import ./seam { Seam, name_key }
+import ./seam { Seam, fits_a_line, name_key }
 
 pub type Problem = unknown(name: Text) | repeated(name: Text, first_line: Int)
 pub data BadLine { line_number: Int, problem: Problem }
@@ -15,9 +17,21 @@ pub fn BadLine.message(self) -> Text {
 }
 
 pub fn text(order: Order) -> Text {
+  claim result == name_lines(order.welds)
+
   var names = ""
-  for weld in order.welds { names.add("{weld.seam.name}\n") }
+  for row, weld in order.welds {
+    invariant names == name_lines(order.welds[..row])
+
+    names.add("{weld.seam.name}\n")
+  }
+
   names
+}
+
+spec fn name_lines(welds: [Weld]) -> [u8] {
+  last = welds.last() else return []
+  name_lines(welds[..welds.size - 1]) + last.seam.name.bytes + ['\n']
 }
 
 pub spec fn are_different_positions(positions: [Size], count: Int) -> Bool {
@@ -128,4 +142,55 @@ fn find_seams(lines: [Str], seams: [Seam]) -> List<Size> {
 
   if not bad.is_empty() { fail BadLines { lines: bad } }
   positions
+}
+
+// A saved order reopens with the same seams in the same sequence.
+pub proof fn reads_back(order: Order, seams: [Seam]) {
+  require have_different_names(seams) and every seam in seams { fits_a_line(seam.name) }
+  require every weld in order.welds {
+    any seam in seams { seam.name == weld.seam.name }
+  }
+
+  claim parse(text(order), seams) succeeds
+  claim parse(text(order), seams).size == order.welds.size
+  claim every i, position in parse(text(order), seams) {
+    seams[position].name == order.welds[i].seam.name
+  }
+
+  splits_into_names(order.welds)
+  spec lines = lines_of(text(order), seams)
+  prove lines.size == order.welds.size + 1 and lines[order.welds.size] == ""
+  prove every i, weld in order.welds { lines[i] == weld.seam.name }
+  prove name_key("").is_empty()
+  prove are_all_good(lines, seams)
+  no_line_is_skipped(lines[..order.welds.size])
+  prove keys_in(lines) == keys_in(lines[..order.welds.size])
+  prove keys_in(lines) == order.welds.map(weld => name_key(weld.seam.name))
+}
+
+proof fn no_line_is_skipped(lines: [Str]) {
+  require every line in lines { not name_key(line).is_empty() }
+
+  claim keys_in(lines) == lines.map(line => name_key(line))
+
+  if lines.size > 0 { no_line_is_skipped(lines[..lines.size - 1]) }
+}
+
+proof fn splits_into_names(welds: [Weld]) {
+  require every weld in welds { not weld.seam.name.has('\n') }
+
+  claim name_lines(welds).parts('\n').size == welds.size + 1
+  claim name_lines(welds).parts('\n')[welds.size].size == 0
+  claim every i, weld in welds { name_lines(welds).parts('\n')[i] == weld.seam.name.bytes }
+
+  if welds.last() is some(last) {
+    earlier = welds[..welds.size - 1]
+    splits_into_names(earlier)
+    parts_join(name_lines(earlier) + last.seam.name.bytes, '\n', [])
+    if earlier.last() is some(previous) {
+      start = name_lines(earlier[..earlier.size - 1]) + previous.seam.name.bytes
+      parts_join(start, '\n', [])
+      parts_join(start, '\n', last.seam.name.bytes)
+    }
+  }
 }

@@ -22,5 +22,11 @@ pub fn Seam.first(self) -> Point { @points[0] }
 
 pub fn Seam.last(self) -> Point { @points[@points.size - 1] }
 
+// Such a name can be saved as a line, which won't be taken for a blank one.
+pub spec fn fits_a_line(name: Str) -> Bool { not name.has('\n') and not name_key(name).is_empty() }
+
 // Names count as the same if they differ only in case, or in the kind or number of spaces in a gap.
-pub fn name_key(name: Str) -> Text { unicode.name_key(unicode.words(name).join(" ")) }
+pub fn name_key(name: Str) -> Text {
+  if name.is_empty() { return "" }  // Proofs need this, and can't see into the library.
+  unicode.name_key(unicode.words(name).join(" "))
+}
