@@ -102,7 +102,6 @@ proof fn line_feed_is_a_char(name: Str) {
   claim if name.has('\n') { name.chars.any(char => char == '\n') }
 
   if name.find('\n') is some(at) {
-    utf8_chars_around(name, at, code => false)
     utf8_chars_join(name.bytes[..at], name.bytes[at..])
     prove identical(name.bytes[..at] + name.bytes[at..], name.bytes)
     prove utf8_chars(name.bytes[at..])[0] == 10

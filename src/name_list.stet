@@ -20,11 +20,7 @@ pub fn text(order: Order) -> Text {
   claim result == name_lines(order.welds)
 
   var names = ""
-  for row, weld in order.welds {
-    invariant names == name_lines(order.welds[..row])
-
-    names.add("{weld.seam.name}\n")
-  }
+  for weld in order.welds { names.add("{weld.seam.name}\n") }
 
   names
 }
@@ -88,15 +84,7 @@ fn positions_by_key(seams: [Seam]) -> Map<Text, Size> {
   claim every seam in seams { result.has(name_key(seam.name)) }
 
   var by_key = Map<Text, Size>()
-  for position, seam in seams {
-    invariant every key, found in by_key {
-      found < seams.size and name_key(seams[found].name) == key
-    }
-
-    invariant every j in 0..position { by_key.has(name_key(seams[j].name)) }
-
-    by_key[name_key(seam.name)] = position
-  }
+  for position, seam in seams { by_key[name_key(seam.name)] = position }
 
   by_key
 }
@@ -113,12 +101,6 @@ fn find_seams(lines: [Str], seams: [Seam]) -> List<Size> {
     invariant every position in positions { first_lines.has(name_key(seams[position].name)) }
     invariant every key, number in first_lines {
       1 <= number <= index and name_key(lines[number - 1]) == key
-    }
-
-    invariant every j in 0..index {
-      if not name_key(lines[j]).is_empty() and by_key.has(name_key(lines[j])) {
-        first_lines.has(name_key(lines[j]))
-      }
     }
 
     invariant bad.is_empty() == are_all_good(lines[..index], seams)
@@ -158,14 +140,13 @@ pub proof fn reads_back(order: Order, seams: [Seam]) {
   }
 
   splits_into_names(order.welds)
+
+  // The last line feed leaves an empty line after it, which is the only one that's skipped.
   spec lines = lines_of(text(order), seams)
   prove lines.size == order.welds.size + 1 and lines[order.welds.size] == ""
   prove every i, weld in order.welds { lines[i] == weld.seam.name }
-  prove name_key("").is_empty()
-  prove are_all_good(lines, seams)
   no_line_is_skipped(lines[..order.welds.size])
   prove keys_in(lines) == keys_in(lines[..order.welds.size])
-  prove keys_in(lines) == order.welds.map(weld => name_key(weld.seam.name))
 }
 
 proof fn no_line_is_skipped(lines: [Str]) {
@@ -183,14 +164,5 @@ proof fn splits_into_names(welds: [Weld]) {
   claim name_lines(welds).parts('\n')[welds.size].size == 0
   claim every i, weld in welds { name_lines(welds).parts('\n')[i] == weld.seam.name.bytes }
 
-  if welds.last() is some(last) {
-    earlier = welds[..welds.size - 1]
-    splits_into_names(earlier)
-    parts_join(name_lines(earlier) + last.seam.name.bytes, '\n', [])
-    if earlier.last() is some(previous) {
-      start = name_lines(earlier[..earlier.size - 1]) + previous.seam.name.bytes
-      parts_join(start, '\n', [])
-      parts_join(start, '\n', last.seam.name.bytes)
-    }
-  }
+  if welds.size > 0 { splits_into_names(welds[..welds.size - 1]) }
 }
