@@ -4,6 +4,7 @@ import random
 import extra/term_ui as ui
 import extra/tui
 import ./drawing
+import ./name_list
 import ./picker { Picker }
 import ./report
 import ./spelling
@@ -208,6 +209,10 @@ test "a session gives the order that the model does" (
   frame = session.render((edit provider) => with ui.View = edit provider { view.show(edit state) })
   expect report.text(state.picker.order) == expected_report(model.order)
   expect frame.text().contains(total_line(model.order))
+
+  parsed = drawing.parse(drawing_text(seams, is_flat))
+  opened = name_list.parse(name_list.text(state.picker.order), parsed)
+  expect report.text(Picker(parsed, opened).order) == expected_report(model.order)
 }
 
 // What the programmer sees, read back from the screen.
