@@ -1,6 +1,6 @@
 // seam-order DRAWING [--order FILE]
 //
-// Lets a welding cell's programmer put a drawing's seams in order, and then prints that order.
+// Lets a welding cell's programmer put a drawing's seams in order, and then saves and prints it.
 import cli
 import io
 import screen_io { ScreenIo }
@@ -102,6 +102,7 @@ fn main() -> u8 {
   claim before report.text(_) { run_on_screen returned :quit }
   claim if result == 0 {
     after run_on_screen(_) returned :quit { print_order returned 0 }
+      and after run_on_screen(_) returned :quit { finish returned 0 }
   }
 
   // Nothing is written but by a save, and there's none after Ctrl-C or a signal.
