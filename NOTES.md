@@ -11,7 +11,7 @@ None.
 4. A seam is flagged for a run-off tab exactly when both its ends are that near, so no crater lands
    on a corner without warning.
 5. The travel total equals the sum of the gaps between each seam's stop and the next seam's start.
-6. Adding or removing a seam leaves the seams before it as they were, and those after it in sequence.
+6. Adding or removing a seam leaves the seams before it as they were, and the rest in sequence.
 7. A seam has just the points and corner marks of its lines in the drawing.
 8. A seam that's in the order is never on offer, and Enter inserts the one that's highlighted.
 9. The printed order calls a seam reversed exactly when it lists its points backwards.
@@ -41,9 +41,9 @@ None.
 - Moving the insertion point keeps the highlighted match.
 - In an order file, a line of any kind of spaces is blank. A byte order mark at its start is
   skipped, unless the first line is a seam's name with the mark.
-- A repeated name is reported as it's drawn, and an unknown one as it's written, on each of its lines.
+- A repeated name is reported as it's drawn, and an unknown one as it's written, on every line.
 - Only Ctrl-S and Ctrl-D save, and they do even if nothing is `unsaved`. Ctrl-C and signals don't
-  ask first. The file isn't locked or read again, so the last save wins over anyone else's change.
+  ask first. The file isn't locked or read again, so a save overwrites anyone else's change.
 - An order that leaves seams out is still printed, with a warning on standard error, and exit code 0.
-- The exit code is 1 if the drawing, the order file, the terminal or the output can't be used, 2 for
-  a wrong command line, and 130 after Ctrl-C.
+- The exit code is 1 if the drawing, the order file, the terminal or the output can't be used, 2
+  for a wrong command line, and 130 after Ctrl-C.

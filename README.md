@@ -2,7 +2,7 @@
 A full-screen tool for choosing the order in which a welding robot lays a part's seams. Type a few
 letters of a seam's name and press Enter to append it. The tool runs each seam in the direction that
 keeps its crater off a corner, flags a seam with a corner at each end for a run-off tab, and shows
-the torch's travel between seams and in total.
+the torch's travel between seams and in total. An order can be saved, reopened and changed anywhere.
 
     stet build
     tmp/main examples/bracket.seams > order.txt
@@ -44,17 +44,45 @@ less than 1.000 mm from any mark in the drawing, with the distance rounded to 0.
 be at a seam's end or in its middle, and that seam needn't be in the order. Corners aren't guessed
 from angles, and no point is moved.
 
+## Saving and revising an order
+    tmp/main examples/bracket.seams --order bracket.order > order.txt
+
+This starts with the order in bracket.order, or an empty one if that's missing. Pick the three seams
+above and press Ctrl-S, and the file has a name on each line:
+
+    web-front
+    web-back
+    lug
+
+The screen says `unsaved` while the sequence differs from the one last opened or saved. Ctrl-D saves
+too, and then prints. If that save fails, it still prints, says why, and exits with 1. Ctrl-C and
+signals leave the file as it was last saved. A save replaces all of the file or none of it.
+
+To replace seam 2, run the same command again. Press Left, and `> next seam goes here` appears after
+web-back. Press Backspace to remove web-back, type `boss`, and press Enter and Ctrl-D. The later
+seams keep their sequence, and their numbers, directions and travel are worked out again.
+
+The file has only names, so directions, tabs and travel always come from today's drawing, and any
+new seams are on offer. You can edit it by hand, as UTF-8 with LF or CR LF. Each name is in full,
+apart from case and spacing. Blank lines are skipped, and there are no comments. If a name is
+unknown or repeated, the screen doesn't open, and every bad line is listed:
+
+    seam-order: bracket.order: line 2: the drawing has no seam named rib 7
+
 ## Keys
 | Key | What it does |
 |-|-|
 | letters | Rank the seams that aren't in the order yet |
-| Enter | Append the highlighted seam, which is the best match unless you've moved |
+| Enter | Insert the highlighted seam, which is the best match unless you've moved |
 | Up, Down | Highlight another match |
-| Backspace | Delete a typed letter, or with none typed, remove the last seam in the order |
+| Backspace | Delete a letter, or with none typed, remove the seam before the insertion point |
+| Left, Right | Move in the letters, or with none typed, move the insertion point by one seam |
+| Home, End | The same, to the start or the end |
 | Esc | Clear the letters |
 | Page Up, Page Down | Scroll the order |
-| Ctrl-D | Finish, and print the order |
-| Ctrl-C | Leave without printing it |
+| Ctrl-S | Save the order to the `--order` file |
+| Ctrl-D | Finish: save the order if there's a file, and print it |
+| Ctrl-C | Leave without saving or printing it |
 
 If you type the full name of a seam that's already in the order, apart from case and spacing,
 nothing is on offer, and the screen gives that seam's number. Enter does nothing and the letters
@@ -72,9 +100,23 @@ stay, so you can type on from `rib 1` to `rib 10`.
   any other that the search finds is. The number of seams left is the number that aren't in the
   order.
 - If a seam's full name is typed, no other seam is the best match, and a new search selects the
-  best. So Enter then appends that seam or nothing.
-- Enter appends the selected match, if there's any match. Backspace with nothing typed removes the
-  last seam. Both leave the seams before it as they were, and no other key changes the order.
+  best. So Enter then inserts that seam or nothing.
+- Enter puts the selected match at the insertion point, if there's any match. Backspace with nothing
+  typed removes the seam before that point, if there's one. Both leave the earlier seams as they
+  were and the later ones in sequence, and no other key changes the order.
+- Two orders of one drawing that have the same seams in the same sequence are the same in every way,
+  however they were built, changed or opened. So they print the same.
+
+**The order file**
+- Its text is accepted exactly when each line is blank, or names a seam that no earlier line does.
+  The order then has just those seams, in that sequence.
+- The text that's saved for an order is its names as drawn, each followed by LF. That's accepted
+  with the same drawing, and gives the same seams in the same sequence.
+- No file is written except by a save, which hands that text to the library's all-or-nothing write.
+  While the screen is open, only Ctrl-S saves. After that, there's a save only if it was left
+  normally.
+- A save that fails doesn't change what counts as saved, and an order differs from that exactly when
+  its sequence of names does.
 
 **Directions**
 - An end counts as a corner exactly when its rounded distance from some mark of the drawing, on any
@@ -98,30 +140,38 @@ stay, so you can type on from `rib 1` to `rib 10`.
   run-off tab exactly when the first and last of them are both corners.
 - It's only printed once the screen has been left normally, and Ctrl-D is the only key that asks
   for that. If the exit code is then 0, all of it was written, with a warning if it leaves seams
-  out.
+  out, and it was saved if there's a file.
 
 These are about what the program does when it doesn't crash or hang, and they take Stet's libraries
 as given.
 
 ## What's only tested
 - **Which drawings are accepted,** and the line number of a mistake. So is which names count as the
-  same, beyond identical ones, both in a drawing and when they're typed.
+  same, beyond identical ones, in a drawing, in an order file and when they're typed.
+- **An order file's bad lines,** with their numbers and messages, which lines count as blank, and
+  how a file that was edited by hand is split into lines, with its CR LFs and byte order mark.
+- **That a save is all or nothing.** It's tried with simulated kills, power cuts and failing disks,
+  and with two programs saving at once.
 - **Which names match, their ranking and their lit letters,** beyond a full name coming first. These
   are compared with a plain model on random names, though the ranking relies on the matching
   library's scores. Every letter is tried in each of its cases, and so is every kind of space.
 - **The screen,** including that the highlighted row is the selected match, and how typing, the
-  arrows and Esc work. It's compared with a plain model after every key of random sessions, on
-  drawings of six seams. Scrolling has a few fixed examples.
+  arrows, Home, End and Esc work. It's compared with a plain model after every key of random
+  sessions, on drawings of six seams. Other random sessions check that the insertion point is in
+  view. Paging, `unsaved` and the messages at Ctrl-S have fixed examples.
 - **How a printed point or gap is written,** such as its digits and the order of X, Y and Z. Random
   points of every size are checked to be plain decimals, and the nearest to the drawn ones.
-- **The wiring in main:** that the file is what's read, that keys reach the program, that the order
-  on the screen is the one that's printed, and the exit codes for failures, Ctrl-C and signals.
+- **The wiring in main:** that the files are what's read, that keys reach the program, that the
+  order on the screen is the one that's saved and printed, and the exit codes for failures, Ctrl-C
+  and signals.
 - **Size and speed.** The built program is run on drawings of 100,000 seams with a mark on each. It
-  has to open one in under a second of processor time, and answer Enter in under a tenth.
+  has to open one in under a second of processor time, and answer Enter in under a tenth. An order
+  of 5,000 marked seams has to open in under a second, and change at its start in under 0.05 s.
 
 ## What's checked as it runs
 A coordinate's range is checked as it's read, and a seam has to have two different points. The
-limits in package.stet let the program read only the drawing, and write no file.
+limits in package.stet let the program read only the drawing and the `--order` file, and write only
+the latter.
 
 ## The code
 | File in src/ | What it has |
@@ -131,6 +181,7 @@ limits in package.stet let the program read only the drawing, and write no file.
 | corners.stet | The part's corners, and how near to one is too near |
 | sketch.stet | What a drawing's lines mean, for the proof about reading it |
 | weld.stet, order.stet | A seam's direction, and the order with its travel |
+| name_list.stet, order_file.stet | An order as a list of names, and saving it |
 | search.stet, picker.stet | Ranking names, and the state of the interface |
 | view.stet, report.stet, wording.stet | The screen and its keys, and the printed order |
 | main.stet | The command line and the terminal |
