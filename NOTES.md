@@ -1,7 +1,11 @@
 # Notes
 
 ## Open questions
-None.
+- **What should a one-way seam do when its last point is a corner and its first isn't?** The ticket
+  says that it runs as drawn, but that would put its crater on the corner, which SPEC.md and rule 3
+  forbid. For now it's reversed, and the screen says `reversed, one-way`. The printed order just
+  says `reversed`. The other choices are to run it as drawn with a run-off tab, which would change
+  rules 3 and 4, or to refuse the drawing.
 
 ## Rules that must always hold
 1. No seam is welded twice.
@@ -22,10 +26,15 @@ None.
 13. A saved order reopens with the same seams in the same sequence.
 14. A save replaces all of the order file or none of it, even if it fails or the program is killed.
 15. The drawing is never changed, and without `--order` no file is written.
+16. A one-way seam is never turned round to save travel, however the order was built, changed or
+    reopened. It runs as drawn unless that would break rule 3.
+17. A `oneway` line applies only to its own seam, and changes none of its points or its length.
 
 ## Other rules
 - A drawing is UTF-8 text with at least one seam, and a seam has at least two different points.
 - A line ends with LF or CR LF. A CR by itself counts as a space, so it doesn't end a comment.
+- The spaces around `oneway` are those that can go around a point's numbers, such as tabs. A
+  no-break space there is a mistake, and so is a comment after it.
 - Names have to differ by more than case or spacing, and can't have control characters. Any run of
   spaces counts as one, even of no-break spaces, but `rib 1` and `rib1` are different names.
   So are two that differ by an invisible character, such as a zero-width space.
