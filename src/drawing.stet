@@ -3,22 +3,29 @@ import ./geometry { Point, Vector, is_same_place }
 import ./seam { Seam, fits_a_line, name_key }
 import ./sketch { Sketch, sketch_of, sketches_in, place_in, with_point }
 
-pub table Problem   | message: LogLine {
-  no_seams          | "the drawing has no seams"
-  no_name           | "the seam has no name"
-  unprintable_name  | "the name has a control character"
-  repeated_name     | "an earlier seam has this name"
-  too_short         | "a seam needs at least two different points"
-  point_before_seam | "expected `seam NAME` before any points"
-  bad_point         | "expected `seam NAME`, or a point as `X Y [Z] [corner]`"
-  too_far           | "a coordinate is beyond 1,000,000 mm"
-  mixed_dimensions  | "either every point has a Z or none does"
+pub table Problem     | message: LogLine {
+  no_seams            | "the drawing has no seams"
+  no_name             | "the seam has no name"
+  unprintable_name    | "the name has a control character"
+  repeated_name       | "an earlier seam has this name"
+  too_short           | "a seam needs at least two different points"
+  point_before_seam   | "expected `seam NAME` before any points"
+  one_way_before_seam | "expected `seam NAME` before `oneway`"
+  bad_point           | "expected `seam NAME`, `oneway`, or a point as `X Y [Z] [corner]`"
+  too_far             | "a coordinate is beyond 1,000,000 mm"
+  mixed_dimensions    | "either every point has a Z or none does"
 }
 
 pub data Mistake { line_number: Int, problem: Problem }
 
 // A seam whose points are still being read.
-type Draft { line_number: Int, name: Text, points: List<Point> = [], corners: List<Point> = [] }
+type Draft {
+  line_number: Int,
+  name: Text,
+  points: List<Point> = [],
+  corners: List<Point> = [],
+  is_one_way: Bool = false,
+}
 
 type Reader {
   seams: List<Seam> = [],
@@ -43,7 +50,7 @@ pub spec fn have_different_names(seams: [Seam]) -> Bool {
 }
 
 spec fn sketches_of(seams: [Seam]) -> [Sketch] {
-  seams.map(seam => sketch_of(seam.name, seam.points, seam.corners))
+  seams.map(seam => sketch_of(seam.name, seam.points, seam.corners, seam.is_one_way))
 }
 
 spec fn Reader.sketches(self) -> [Sketch] {
@@ -51,10 +58,11 @@ spec fn Reader.sketches(self) -> [Sketch] {
   sketches_of(@seams) + [draft.sketch()]
 }
 
-spec fn Draft.sketch(self) -> Sketch { sketch_of(@name, @points, @corners) }
+spec fn Draft.sketch(self) -> Sketch { sketch_of(@name, @points, @corners, @is_one_way) }
 
 pub fn parse(text: Str) -> List<Seam> {
   // The seams are those of the text, in its order, each with just its own lines' points and marks.
+  // One is one-way exactly when a line of its own says so.
   claim if succeeds { identical(sketches_of(result), sketches_in(text.lines())) }
   claim if succeeds { result.size > 0 and have_different_names(result) }
   claim if succeeds {
@@ -76,6 +84,8 @@ pub fn parse(text: Str) -> List<Seam> {
       reader.end_seam()
       name = words[1..].join(" ")
       reader.begin_seam(name, line_number) catch problem { fail Mistake { line_number, problem } }
+    } else if words is ["oneway"] {
+      reader.mark_one_way() catch problem { fail Mistake { line_number, problem } }
     } else {
       reader.add_point(words) catch problem { fail Mistake { line_number, problem } }
     }
@@ -109,6 +119,11 @@ proof fn line_feed_is_a_char(name: Str) {
   }
 }
 
+fn Reader.mark_one_way(edit self) {
+  edit draft = @draft else fail Problem.one_way_before_seam
+  draft.is_one_way = true
+}
+
 fn Reader.add_point(edit self, words: [Str]) {
   claim identical(@seams, old @seams)
   claim if succeeds {
@@ -136,12 +151,12 @@ fn Reader.end_seam(edit self) {
     @draft is none and identical(sketches_of(@seams), (old self).sketches())
   }
 
-  Draft { line_number, name, points, corners } = @draft.take() else return
+  Draft { line_number, name, points, corners, is_one_way } = @draft.take() else return
   if points.size < 2 or points.all(point => is_same_place(point, points[0])) {
     fail Mistake { line_number, problem: :too_short }
   }
 
-  @seams.push(Seam(name, points, corners))
+  @seams.push(Seam(name, points, corners, is_one_way))
 }
 
 fn parse_point(words: [Str]) -> Point {

@@ -8,8 +8,8 @@ fn mistake_in(text: Str) -> (Int, Problem)? {
 test "seams are read with their points and corners" {
   seams = parse("# A bracket\nseam web\n  0 0 5 corner\n  1.5 -2 5\n\nseam lug\n3 3 3\n4 4 4")
   expect seams == [
-    Seam("web", [at(0, 0, 5), at(1.5, -2, 5)], [at(0, 0, 5)]),
-    Seam("lug", [at(3, 3, 3), at(4, 4, 4)], []),
+    Seam("web", [at(0, 0, 5), at(1.5, -2, 5)], [at(0, 0, 5)], is_one_way: false),
+    Seam("lug", [at(3, 3, 3), at(4, 4, 4)], [], is_one_way: false),
   ]
 }
 
@@ -59,6 +59,44 @@ test "a point has to be in a seam, in range and like the others" {
   expect mistake_in("seam a\n-1000000 1000000\n1 1") is none
   expect mistake_in("seam a\n0 0 0\n0 0 -1000000.1") == (3, :too_far)
   expect mistake_in("seam a\n0 0 0\n1 1 1\nseam b\n2 2") == (5, :mixed_dimensions)
+}
+
+test "`oneway` marks just its own seam, wherever it is and however often" {
+  line = each("oneway\n", " \toneway \t\r\n")
+  (before, between, after) = (each("", line), each("", line), each("", line + line))
+  seams =
+    parse("seam a\n0 0\n1 0\nseam b\n{before}0 1 corner\n{between}3 5\n{after}seam c\n0 2\n1 2")
+  expect seams == [
+    Seam("a", [at(0, 0), at(1, 0)], [], is_one_way: false),
+    Seam("b", [at(0, 1), at(3, 5)], [at(0, 1)], is_one_way: before + between + after != ""),
+    Seam("c", [at(0, 2), at(1, 2)], [], is_one_way: false),
+  ]
+}
+
+test "`oneway` in a name or a comment marks nothing" {
+  name = each("oneway", "riser oneway")
+  seam = parse("seam {name}\n# oneway\n0 0\n1 1")[0]
+  expect seam.name == name and not seam.is_one_way
+}
+
+test "`oneway` has to be in a seam, alone on its line and in lower case" {
+  expect mistake_in("oneway\nseam a\n0 0\n100 0") == (1, :one_way_before_seam)
+
+  line = each(
+    "oneway up",
+    "100 0 oneway",
+    "Oneway",
+    "one-way",
+    "oneway oneway",
+    "oneway corner",
+    "oneway # up",
+    "\u{a0}oneway",
+  )
+  expect mistake_in("seam a\n0 0\n{line}\n100 0") == (3, :bad_point)
+}
+
+test "`oneway` isn't one of a seam's two points" {
+  expect mistake_in("seam a\noneway\n0 0\noneway") == (1, :too_short)
 }
 
 test "an empty drawing is refused" { expect mistake_in(each("", "# Later\n")) == (1, :no_seams) }

@@ -83,6 +83,18 @@ test "a mistake in the drawing is reported with its line" {
   expect main() == 1 and Log.lines == ["seam-order: line 4: an earlier seam has this name"]
 }
 
+test "a misplaced or misspelled `oneway` is reported with its line" {
+  not_a_line = "expected `seam NAME`, `oneway`, or a point as `X Y [Z] [corner]`"
+  (text, message) = each(
+    ("oneway\nseam a\n0 0\n100 0\n", "line 1: expected `seam NAME` before `oneway`"),
+    ("seam a\noneway up\n0 0\n100 0\n", "line 2: {not_a_line}"),
+    ("seam a\n0 0\n100 0 oneway\n", "line 3: {not_a_line}"),
+    ("seam a\n0 0\nOneway\n100 0\n", "line 3: {not_a_line}"),
+  )
+  Fs.files["part.seams"] = copy text.bytes
+  expect main() == 1 and Log.lines == ["seam-order: {message}"] and Stdout.out.is_empty()
+}
+
 test "it says so if the drawing is missing" {
   _ = Fs.files.swap_remove("part.seams")
   expect main() == 1 and Log.lines.any(line => line.contains("no such file"))

@@ -10,12 +10,19 @@ pub type Seam {
   // The places that this seam marks. They count for every seam, so ask `Corners` about an end.
   pub readonly corners: List<Point>,
   pub readonly length: Millimeters,
+  // Whether it has a `oneway` line, which keeps it from being turned round to save travel.
+  pub readonly is_one_way: Bool,
 }
   claim @length.units == micrometers_along(@points)
 
-pub fn Seam.new(take name: Text, take points: Chain, take corners: List<Point>) -> Seam {
+pub fn Seam.new(
+  take name: Text,
+  take points: Chain,
+  take corners: List<Point>,
+  is_one_way: Bool,
+) -> Seam {
   length = chain_length(points)
-  Seam { name, points, corners, length }
+  Seam { name, points, corners, length, is_one_way }
 }
 
 pub fn Seam.first(self) -> Point { @points[0] }

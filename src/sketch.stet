@@ -2,23 +2,33 @@
 import ./geometry { Vector }
 import ./seam { Seam }
 
-pub spec data Sketch { name: List<u8>, points: List<Vector>, corners: List<Vector> }
-
-pub spec fn sketch_of(name: [u8], points: [Vector], corners: [Vector]) -> Sketch {
-  Sketch { name, points, corners }
+pub spec data Sketch {
+  name: List<u8>,
+  points: List<Vector>,
+  corners: List<Vector>,
+  is_one_way: Bool,
 }
 
-// Each `seam` line begins a sketch, and each point goes at the end of the latest one.
+pub spec fn sketch_of(name: [u8], points: [Vector], corners: [Vector], is_one_way: Bool) -> Sketch {
+  Sketch { name, points, corners, is_one_way }
+}
+
+// Each `seam` line begins a sketch, and each point goes at the end of the latest one. A `oneway`
+// line marks the latest one, and changes nothing else.
 pub spec fn sketches_in(lines: [Str]) -> [Sketch] {
   line = lines.last() else return []
   earlier = sketches_in(lines[..lines.size - 1])
   words = line.bytes.word_list()
   if words.is_empty() or words[0][..].starts_with("#") { return earlier }
   if words[0] == "seam".bytes {
-    return earlier + [Sketch { name: words[1..].join(" ".bytes), points: [], corners: [] }]
+    return earlier + [sketch_of(words[1..].join(" ".bytes), [], [], is_one_way: false)]
   }
 
   latest = earlier.last() else return earlier
+  if words.size == 1 and words[0] == "oneway".bytes {
+    return earlier[..earlier.size - 1] + [Sketch { ..latest, is_one_way: true }]
+  }
+
   earlier[..earlier.size - 1] + [with_point(latest, words)]
 }
 
@@ -26,7 +36,7 @@ pub spec fn with_point(sketch: Sketch, words: [List<u8>]) -> Sketch {
   is_corner = words.size > 0 and words[words.size - 1] == "corner".bytes
   place = place_in(if is_corner { words[..words.size - 1] } else { words })
   Sketch {
-    name: sketch.name,
+    ..sketch,
     points: sketch.points + [place],
     corners: if is_corner { sketch.corners + [place] } else { sketch.corners },
   }
