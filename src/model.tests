@@ -31,6 +31,7 @@ table Grid     | spacing: Int | origin: Int {
 // A point of a seam, in micrometers.
 data Mark { x: Int, y: Int, z: Int, is_corner: Bool }
 type Marks = List<Mark>
+data Drawn { marks: Marks, is_one_way: Bool }
 
 const names: [Str; 6] = ["rib", "rib 1", "rib 10", "web", "Wébé 1-B", "1 rib"]
 type Which = Int where 0 <= it < 6
@@ -72,13 +73,16 @@ fn travel_line(from: Mark, to: Mark) -> Text {
 
 fn end_of(path: [Mark]) -> Mark { path[path.size - 1] }
 
-fn stops_on_corner(path: [Mark], seams: [Marks]) -> Bool {
-  seams.any(marks => marks.any(mark => mark.is_corner and micrometers(mark, end_of(path)) < 1000))
+fn stops_on_corner(path: [Mark], seams: [Drawn]) -> Bool {
+  seams.any(
+    seam => seam.marks.any(mark => mark.is_corner and micrometers(mark, end_of(path)) < 1000)
+  )
 }
 
-// Tries both directions, and keeps the first that's best for the crater and then for the travel.
-fn lay(which: Which, seams: [Marks], earlier: [Laid]) -> Laid {
-  marks = seams[which]
+// Tries both directions, and keeps the first that's best for the crater, then for running a one-way
+// seam as drawn, and then for the travel.
+fn lay(which: Which, seams: [Drawn], earlier: [Laid]) -> Laid {
+  Drawn { marks, is_one_way } = seams[which]
   needs_tab = stops_on_corner(marks, seams) and stops_on_corner(marks.reversed(), seams)
   ways = [
     Laid { which, path: marks, is_reversed: false, needs_tab },
@@ -91,12 +95,12 @@ fn lay(which: Which, seams: [Marks], earlier: [Laid]) -> Laid {
       0
     }
 
-    (stops_on_corner(way.path, seams), travel)
+    (stops_on_corner(way.path, seams), is_one_way and way.is_reversed, travel)
   }) else panic("there are two ways")
 }
 
 // Picks the same seams again in sequence, from an empty order.
-fn picked_afresh(order: [Laid], seams: [Marks]) -> List<Laid> {
+fn picked_afresh(order: [Laid], seams: [Drawn]) -> List<Laid> {
   var again = List<Laid>()
   for laid in order { again.push(lay(laid.which, seams, again)) }
   again
@@ -145,16 +149,19 @@ fn on_grid(spots: [Spot], grid: Grid, is_flat: Bool) -> Marks {
   })
 }
 
-fn drawing_text(seams: [Marks], is_flat: Bool) -> Text {
+fn drawing_text(seams: [Drawn], is_flat: Bool) -> Text {
   var text = ""
-  for which, marks in seams {
+  for which, seam in seams {
     text.add("seam {names[which]}\n")
-    for index, mark in marks {
+    for index, mark in seam.marks {
       if index == which { text.add("\n  # 1 1 corner\r\n") }
+      if seam.is_one_way and index == which % 3 { text.add("  oneway\n") }
 
       place: List<Int> = if is_flat { [mark.x, mark.y] } else { [mark.x, mark.y, mark.z] }
       text.add("{coordinates(place, " ")} {if mark.is_corner { "corner" } else { "" }}\n")
     }
+
+    if seam.is_one_way and which >= 2 { text.add("oneway\t\r\n") }
   }
 
   text
@@ -171,19 +178,24 @@ fn with_detour(marks: Marks) -> Marks {
 
 test "a session gives the order that the model does" (
   spots: [Spots; 6],
+  are_one_way: [Bool; 6],
   grid: Grid,
   is_flat: Bool,
   steps: Steps,
 ) {
-  drawn = spots.map(seam => on_grid(seam, grid, is_flat))
-  if drawn.any(marks => goes_nowhere(marks)) {
+  drawn = List.filled_by(6, i => Drawn {
+    marks: on_grid(spots[i], grid, is_flat),
+    is_one_way: are_one_way[i],
+  })
+
+  if drawn.any(seam => goes_nowhere(seam.marks)) {
     expect drawing.parse(drawing_text(drawn, is_flat)) fails drawing.Mistake {
       problem: :too_short,
       ..,
     }
   }
 
-  seams = drawn.map(marks => with_detour(marks))
+  seams = drawn.map(seam => Drawn { ..seam, marks: with_detour(seam.marks) })
   var state = view.State { picker: Picker(drawing.parse(drawing_text(seams, is_flat))) }
   var session = ui.Session.new((80, 24))
   var model = Model { seams }
@@ -242,7 +254,7 @@ fn look(frame: tui.Frame) -> Sight {
 // The model doesn't rank, so it takes the order of the matches from the screen, once that's
 // checked.
 type Model {
-  seams: List<Marks>,
+  seams: List<Drawn>,
   order: List<Laid> = [],
   at: Size = 0,
   typed: Text = "",
@@ -356,7 +368,7 @@ fn Model.check(self, sight: Sight) {
   expect sight.next == @preview_line(sight.offered)
 }
 
-fn random_seam(edit rng: random.Rng, grid: Grid) -> Marks {
+fn random_seam(edit rng: random.Rng, grid: Grid) -> Drawn {
   // Half the seams have no marks, since otherwise most ends would be near one.
   mark_chance = if rng.chance(0.5) { 0.4 } else { 0.0 }
   var spots = List<Spot>()
@@ -365,7 +377,7 @@ fn random_seam(edit rng: random.Rng, grid: Grid) -> Marks {
     spots.push(Spot { x, y, z, is_corner: rng.chance(mark_chance) })
   }
 
-  with_detour(on_grid(spots, grid, false))
+  Drawn { marks: with_detour(on_grid(spots, grid, false)), is_one_way: rng.chance(0.25) }
 }
 
 // Enter and Esc come often, so that the order gets long and the letters usually match something.
@@ -385,7 +397,7 @@ fn random_keys(edit rng: random.Rng) -> Str {
 test "after each key, the screen shows what the model does" (seed: u64, grid: Grid) {
   set_time_limit(120s)
 
-  var rng = random.new(seed), seams = List<Marks>()
+  var rng = random.new(seed), seams = List<Drawn>()
   for _ in names { seams.push(random_seam(edit rng, grid)) }
 
   var state = view.State { picker: Picker(drawing.parse(drawing_text(seams, false))) }

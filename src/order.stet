@@ -2,7 +2,7 @@
 import ./corners { Corners }
 import ./geometry { Gap, Millimeters, Point, distance, gap }
 import ./seam { Seam }
-import ./weld { Weld, avoids_corners, knows_its_choice, starts_at_nearer_end }
+import ./weld { Weld, avoids_corners, keeps_its_way, knows_its_choice, starts_at_nearer_end }
 
 pub type Order { pub readonly corners: Corners, pub readonly welds: List<Weld> = [] }
   // No seam is welded twice.
@@ -10,7 +10,9 @@ pub type Order { pub readonly corners: Corners, pub readonly welds: List<Weld> =
     every j in 0..i { @welds[i].seam.name != @welds[j].seam.name }
   }
   claim every weld in @welds {
-    avoids_corners(weld, @corners) and knows_its_choice(weld, @corners)
+    avoids_corners(weld, @corners)
+      and keeps_its_way(weld, @corners)
+      and knows_its_choice(weld, @corners)
   }
   // A seam's nearer end is measured from where the seam before it stops.
   claim every i, weld in @welds {
@@ -72,6 +74,7 @@ pub fn Order.weld_at(self, at: Size, seam: Frozen<Seam>) -> Weld {
 
   claim identical(result.seam, seam)
   claim avoids_corners(result, @corners)
+    and keeps_its_way(result, @corners)
     and starts_at_nearer_end(result, @corners, @torch_before(at))
 
   Weld(seam, @corners, @torch_before(at))

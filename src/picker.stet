@@ -51,6 +51,12 @@ pub type Picker {
       and weld.needs_run_off_tab
         == (is_near_a_mark(@seams, weld.start()) and is_near_a_mark(@seams, weld.stop()))
   }
+  // A one-way seam is never welded backwards, unless that's what keeps its crater off a mark.
+  claim every weld in @order.welds {
+    if weld.seam.is_one_way and weld.is_reversed {
+      is_near_a_mark(@seams, weld.start()) and not is_near_a_mark(@seams, weld.stop())
+    }
+  }
   claim every method {
     identical(@seams, old @seams)
       and (identical(@order.welds, old @order.welds)

@@ -20,6 +20,27 @@ test "a reversed seam has all of its points backwards, and finer than on the scr
     """
 }
 
+test "a one-way riser is welded upward, though its top is nearer" {
+  part = "seam top, 0 0 200, 100 0 200, seam riser, oneway, 100 5 0, 100 5 200"
+  expect printed_after(part, "top\rriser\r") == """
+    1. top: as drawn, 100.000 mm long
+      0 0 200
+      100 0 200
+    travel 200.062 mm by (0, 5, -200)
+    2. riser: as drawn, 200.000 mm long
+      100 5 0
+      100 5 200
+    Total travel 200.062 mm
+
+    """
+}
+
+test "a seam that's only named oneway is turned round" {
+  part = "seam a, 0 0, 100 0, seam oneway, 0 10, 100 10, seam c, 0 20, 100 20"
+  printed = printed_after(part, "a\roneway\r")
+  expect printed.contains("2. oneway: reversed") and printed.ends_with("Total travel 10.000 mm\n")
+}
+
 expect text(Order(Corners([]))) == "Total travel 0.000 mm\n"
 
 test "a point is printed in plain decimals, though it's drawn with exponents" {

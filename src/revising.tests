@@ -110,6 +110,67 @@ test "directions and travel come from today's drawing" with scenarios {
   })
 }
 
+const one_way_part = "seam a\n0 0\n100 0\nseam b\noneway\n0 10\n100 10\nseam c\n0 20\n100 20\n"
+
+const one_way_order = """
+  1. a: as drawn, 100.000 mm long
+    0 0 0
+    100 0 0
+  travel 100.499 mm by (-100, 10, 0)
+  2. b: as drawn, 100.000 mm long
+    0 10 0
+    100 10 0
+  travel 10.000 mm by (0, 10, 0)
+  3. c: reversed, 100.000 mm long
+    100 20 0
+    0 20 0
+  Total travel 110.499 mm
+
+  """
+
+test "a one-way seam runs as drawn, wherever its line is" with scenarios {
+  with_part(() => {
+    lines = each(
+      "oneway\n0 10\n100 10\n",
+      "0 10\noneway\n100 10\n",
+      "0 10\n100 10\noneway\n",
+      "oneway\n0 10\noneway\n100 10\noneway\n",
+    )
+    write_file("part.seams", "seam a\n0 0\n100 0\nseam b\n{lines}seam c\n0 20\n100 20\n")
+    app = open("")
+    app.type_text("a\rb\rc\r" + ctrl_d)
+    expect app.wait_for_exit(1s) == 0 and app.stdout() == one_way_order
+  })
+}
+
+test "a reopened one-way seam isn't turned round by a seam that's put before it" with scenarios {
+  with_part(() => {
+    write_file("part.seams", one_way_part)
+    write_file("job.order", "b\nc\n")
+    app = open()
+    expect ordered(press(app, "")) == "1. b as drawn 2. c reversed Total travel 10.000 mm"
+
+    app.type_text(home + "a\r" + ctrl_d)
+    expect app.wait_for_exit(1s) == 0 and app.stdout() == one_way_order
+    expect read_file("job.order") == "a\nb\nc\n"
+  })
+}
+
+test "whether a saved seam is one-way comes from today's drawing" with scenarios {
+  with_part(() => {
+    write_file("part.seams", one_way_part)
+    write_file("job.order", "a\nb\nc\n")
+    app = open()
+    app.type_text(ctrl_d)
+    expect app.wait_for_exit(1s) == 0 and app.stdout() == one_way_order
+
+    write_file("part.seams", one_way_part.replace("oneway\n", ""))
+    screen = press(open(), "")
+    expect ordered(screen) == "1. a as drawn 2. b reversed 3. c as drawn Total travel 20.000 mm"
+    expect not screen.contains("one-way")
+  })
+}
+
 fn refusal(file: Str) -> Text {
   result = scenarios.run_command("part.seams --order {file}")
   expect result.exit_code == 1 and result.stdout.is_empty()

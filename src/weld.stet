@@ -7,7 +7,7 @@ pub type Weld {
   pub readonly seam: Frozen<Seam>,
   pub readonly is_reversed: Bool,
   pub readonly needs_run_off_tab: Bool,
-  // Whether the corners let it run either way. It's kept so that `follow` needn't ask them again.
+  // Whether it may run either way. It's kept so that `follow` needn't ask the corners again.
   pub readonly has_choice: Bool,
 }
 
@@ -15,20 +15,17 @@ pub type Weld {
 pub fn Weld.new(take seam: Frozen<Seam>, corners: Corners, torch: Point?) -> Weld {
   claim identical(result.seam, seam) and knows_its_choice(result, corners)
   claim avoids_corners(result, corners) and starts_at_nearer_end(result, corners, torch)
+  claim keeps_its_way(result, corners)
 
   (first_is_corner, last_is_corner) = (corners.is_near(seam.first()), corners.is_near(seam.last()))
+  has_choice = first_is_corner == last_is_corner and not seam.is_one_way
   is_reversed = match (first_is_corner, last_is_corner) {
     (true, false) => false
-    (false, true) => true
-    else => is_last_end_nearer(seam, torch)
+    (false, true) => true  // Keeping the crater off a corner comes before `oneway`.
+    else => has_choice and is_last_end_nearer(seam, torch)
   }
 
-  Weld {
-    seam,
-    is_reversed,
-    needs_run_off_tab: first_is_corner and last_is_corner,
-    has_choice: first_is_corner == last_is_corner,
-  }
+  Weld { seam, is_reversed, needs_run_off_tab: first_is_corner and last_is_corner, has_choice }
 }
 
 // Chooses the direction again, now that the weld before this one stops at `torch`.
@@ -41,7 +38,8 @@ fn is_last_end_nearer(seam: Seam, torch: Point?) -> Bool {
 }
 
 pub spec fn knows_its_choice(weld: Weld, corners: Corners) -> Bool {
-  weld.has_choice == (corners.is_near(weld.start()) == corners.is_near(weld.stop()))
+  weld.has_choice
+    == (not weld.seam.is_one_way and corners.is_near(weld.start()) == corners.is_near(weld.stop()))
 }
 
 // The arc never stops on a corner while the seam's other end isn't one, and the seam is flagged
@@ -54,9 +52,16 @@ pub spec fn avoids_corners(weld: Weld, corners: Corners) -> Bool {
   }
 }
 
-// When the corners leave a choice, the torch goes to the nearer end. On a tie, or with no earlier
-// weld, the seam runs as drawn.
+// A one-way seam runs as drawn, unless its last point is a corner and its first isn't.
+pub spec fn keeps_its_way(weld: Weld, corners: Corners) -> Bool {
+  if not weld.seam.is_one_way { return true }
+  weld.is_reversed == (corners.is_near(weld.seam.last()) and not corners.is_near(weld.seam.first()))
+}
+
+// When the corners leave a choice and the seam isn't one-way, the torch goes to the nearer end. On
+// a tie, or with no earlier weld, the seam runs as drawn.
 pub spec fn starts_at_nearer_end(weld: Weld, corners: Corners, torch: Point?) -> Bool {
+  if weld.seam.is_one_way { return true }
   if corners.is_near(weld.start()) != corners.is_near(weld.stop()) { return true }
   from = torch else return not weld.is_reversed
   if weld.is_reversed {

@@ -54,3 +54,25 @@ test "an end is on a corner until it's a millimeter away" {
     expect weld.stop() == at(x, 0) and weld.needs_run_off_tab == (x < 1.0)
   }
 }
+
+test "a one-way seam runs as drawn wherever the torch is, and has a tab as any other does" {
+  torch: Point? = each(none, at(0, 0), at(5, 7), at(10, 0))
+  (points, needs_tab) =
+    each(("0 0, 10 0", false), ("0 0 corner, 10 0", false), ("0 0 corner, 10 0 corner", true))
+  var weld = weld_alone(seam_of("riser", "oneway, {points}"), torch)
+  expect weld.path() == [at(0, 0), at(10, 0)] and weld.needs_run_off_tab == needs_tab
+
+  weld.follow(at(10, 0))
+  expect not weld.is_reversed
+}
+
+test "a one-way seam is reversed to keep its crater off a corner, whichever seam marks that" {
+  torch: Point? = each(none, at(0, 0), at(10, 0))
+  (own, other) = each(("corner", ""), ("", "corner"))
+  riser = seam_of("riser", "oneway, 0 0, 10 0 {own}")
+  var weld = Weld(riser, Corners([riser, seam_of("web", "10 0.5 {other}, 10 9")]), torch)
+  expect weld.path() == [at(10, 0), at(0, 0)] and not weld.needs_run_off_tab
+
+  weld.follow(at(0, 0))
+  expect weld.is_reversed
+}
