@@ -311,6 +311,10 @@ fn Model.press(edit self, keys: Str, offered: [Text]) {
   }
 }
 
+fn Model.direction(self, laid: Laid) -> Text {
+  "{laid.direction()}{if @seams[laid.which].is_one_way { ", one-way" } else { "" }}"
+}
+
 fn Model.order_pane(self) -> List<Text> {
   var lines = List<Text>()
   for index, laid in @order {
@@ -321,7 +325,7 @@ fn Model.order_pane(self) -> List<Text> {
 
     ends = [laid.path[0], end_of(laid.path)].map(end => coordinates([end.x, end.y, end.z], ", "))
     lines.push("{index + 1}. {names[laid.which]}")
-    lines.push("{laid.direction()}, {laid.length()}")
+    lines.push("{@direction(laid)}, {laid.length()}")
     lines.push("({ends[0]}) → ({ends[1]})")
     if laid.needs_tab { lines.push("needs a run-off tab") }
   }
@@ -331,7 +335,7 @@ fn Model.order_pane(self) -> List<Text> {
 
 fn Model.preview_line(self, offered: [Text]) -> Text {
   laid = @next_weld(offered) else return ""
-  var line = "Next: {names[laid.which]}, {laid.direction()}"
+  var line = "Next: {names[laid.which]}, {@direction(laid)}"
   if laid.needs_tab { line.add(", needs a run-off tab") }
   if @order[..@at].last() is some(last) {
     line.add(", travel {in_millimeters(micrometers(end_of(last.path), laid.path[0]))}")

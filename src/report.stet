@@ -23,7 +23,7 @@ fn add_weld(edit report: Text, number: Int, weld: Weld) {
     if avoids_corners(weld, corners) { report == old report + entry(number, weld, corners) }
   }
 
-  report.add("{number}. {weld.seam.name}: {wording.direction_and_length(weld)}")
+  report.add("{number}. {weld.seam.name}: {wording.direction(weld)}, {wording.length(weld)}")
   report.add(if weld.needs_run_off_tab { ", {wording.tab_flag}\n" } else { "\n" })
   add_points(edit report, weld.path())
 }

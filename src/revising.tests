@@ -138,7 +138,10 @@ test "a one-way seam runs as drawn, wherever its line is" with scenarios {
     )
     write_file("part.seams", "seam a\n0 0\n100 0\nseam b\n{lines}seam c\n0 20\n100 20\n")
     app = open("")
-    app.type_text("a\rb\rc\r" + ctrl_d)
+    expect press(app, "a\rb").contains("Next: b, as drawn, one-way, travel 100.499 mm")
+    expect pane(press(app, "\r"), 1)[4..6] == ["2. b", "as drawn, one-way, 100.000 mm long"]
+
+    app.type_text("c\r" + ctrl_d)
     expect app.wait_for_exit(1s) == 0 and app.stdout() == one_way_order
   })
 }

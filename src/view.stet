@@ -193,7 +193,7 @@ fn order_item(order: Order, row: Size) {
 
   ui.text("{row + 1}. {weld.seam.name}", style: Style { bold: true })
   ui.column(padding: (3, 0), () => {
-    ui.text(wording.direction_and_length(weld))
+    ui.text("{wording.direction_on_screen(weld)}, {wording.length(weld)}")
     ui.text("{wording.vector(weld.start())} → {wording.vector(weld.stop())}", style: muted)
     if weld.needs_run_off_tab { ui.text(wording.tab_flag, style: warning) }
   })
@@ -202,7 +202,7 @@ fn order_item(order: Order, row: Size) {
 // Says what Enter would add, so that matches can be compared before one is chosen.
 fn preview_line(picker: Picker) {
   weld = picker.preview() else return ui.label("")
-  var facts = "Next: {weld.seam.name}, {wording.direction(weld)}"
+  var facts = "Next: {weld.seam.name}, {wording.direction_on_screen(weld)}"
   if weld.needs_run_off_tab { facts.add(", {wording.tab_flag}") }
   if picker.order.torch_before(picker.insertion_point) is some(from) {
     facts.add(", travel {distance(from, weld.start())} mm")

@@ -136,6 +136,16 @@ test "the preview follows the highlighted match" {
   expect screen.press("lug").text().contains("Next: lug, as drawn, needs a run-off tab\n")
 }
 
+test "`one-way` follows the direction, even where a corner has reversed it" {
+  seams = seams_of("seam riser, oneway, 0 0, 0 9 corner, seam lug, oneway, 5 0 corner, 0 9")
+  var screen = Screen { state: State { picker: Picker(seams) }, session: ui.Session.new((80, 24)) }
+  expect screen.press("").text().contains("Next: riser, reversed, one-way\n")
+
+  shown = screen.press("\r").text()
+  expect shown.contains("reversed, one-way, 9.000 mm long")
+  expect shown.contains("Next: lug, as drawn, one-way, needs a run-off tab, travel 5.000 mm\n")
+}
+
 test "a long order scrolls, and a change brings its end back into view" {
   var screen = Screen((80, 12))
   expect screen.press("\r".repeat(5)).text().contains("5. lug")

@@ -8,7 +8,12 @@ pub fn direction(weld: Weld) -> Str {
   if weld.is_reversed { "reversed" } else { "as drawn" }
 }
 
-pub fn direction_and_length(weld: Weld) -> Text { "{direction(weld)}, {weld.seam.length} mm long" }
+// Only the screen says that a seam is one-way. The printed order doesn't.
+pub fn direction_on_screen(weld: Weld) -> Text {
+  if weld.seam.is_one_way { "{direction(weld)}, one-way" } else { direction(weld) }
+}
+
+pub fn length(weld: Weld) -> Text { "{weld.seam.length} mm long" }
 
 pub fn travel(gap: Gap) -> Text { "travel {gap.length} mm by {vector(gap.offset)}" }
 
