@@ -32,9 +32,24 @@ zeros, and never `-0`. Lengths, gaps and corners are worked out from the points 
       20 60 0 corner
       220 60 0
 
-`seam NAME` begins a seam, and each line after it is a point, as `X Y Z` in millimeters, with
-`corner` after it if it's a corner. A flat drawing can leave out every Z. A drawing with a mistake
+`seam NAME` begins a seam, and its points follow, one on each line, as `X Y Z` in millimeters, with
+`corner` after any that's a corner. A flat drawing can leave out every Z. A drawing with a mistake
 is refused, with the number of the line.
+
+A seam that has to be welded in one direction has a line with just the word `oneway`:
+
+    seam riser
+      oneway
+      100 5 0
+      100 5 200
+
+It runs as drawn wherever it is in the order, and is never turned round to save travel. The line is
+in lower case, and can come anywhere among the seam's lines, once or more. The screen says
+`as drawn, one-way`, and the printed order just `as drawn`.
+
+**Corners come first.** If a one-way seam's last point is a corner and its first isn't, it's still
+reversed to keep its crater off the corner, and the screen says `reversed, one-way`. With a corner
+at each end, it runs as drawn and needs a run-off tab.
 
 All the rest of a `seam` line is the name, so `weld #3` and `top corner` are names, and that line
 can't have a comment or a point on it.
@@ -91,7 +106,8 @@ stay, so you can type on from `rib 1` to `rib 10`.
 ## What's proved
 **The drawing**
 - If a drawing is accepted, its seams are those of the text, in the same order. Each has the name on
-  its `seam` line, and just the points and corner marks on the lines below that.
+  its `seam` line, and just the points and corner marks on the lines below that. It's one-way
+  exactly when one of those lines is `oneway`.
 - No two of its seams have the same name.
 
 **The order**
@@ -125,8 +141,10 @@ stay, so you can type on from `rib 1` to `rib 10`.
 - The arc never stops on a corner while the seam's other end isn't one.
 - A seam is flagged for a run-off tab exactly when both its ends are corners, and any seam that
   stops on a corner is flagged.
-- If the corners leave a choice, a seam starts at the end that's nearer to the stop of the seam
-  before it. On a tie, and for the first seam, it runs as drawn.
+- A one-way seam is reversed exactly when its last point is a corner and its first isn't. So it's
+  never turned round to save travel, however the order was built, changed or opened.
+- If the corners leave a choice, any other seam starts at the end that's nearer to the stop of the
+  seam before it. On a tie, and for the first seam, it runs as drawn.
 
 **Distances**
 - A distance is the straight line between two points, worked out in floats and rounded to 0.001 mm.
@@ -155,10 +173,10 @@ as given.
 - **Which names match, their ranking and their lit letters,** beyond a full name coming first. These
   are compared with a plain model on random names, though the ranking relies on the matching
   library's scores. Every letter is tried in each of its cases, and so is every kind of space.
-- **The screen,** including that the highlighted row is the selected match, and how typing, the
-  arrows, Home, End and Esc work. It's compared with a plain model after every key of random
-  sessions, on drawings of six seams. Other random sessions check that the insertion point is in
-  view. Paging, `unsaved` and the messages at Ctrl-S have fixed examples.
+- **The screen,** including that the highlighted row is the selected match, where it says `one-way`,
+  and how typing, the arrows, Home, End and Esc work. It's compared with a plain model after every
+  key of random sessions, on drawings of six seams. Other random sessions check that the insertion
+  point is in view. Paging, `unsaved` and the messages at Ctrl-S have fixed examples.
 - **How a printed point or gap is written,** such as its digits and the order of X, Y and Z. Random
   points of every size are checked to be plain decimals, and the nearest to the drawn ones.
 - **The wiring in main:** that the files are what's read, that keys reach the program, that the
