@@ -91,6 +91,21 @@ pub fn Order.remove(edit self, at: Size) {
 
 // Chooses the directions again from `first` on, since each depends on the one before it.
 fn redirect(edit welds: List<Weld>, first: Size) {
+  claim welds.size == (old welds).size
+  claim every i, weld in welds {
+    identical(weld.seam, (old welds)[i].seam)
+      and weld.needs_run_off_tab == (old welds)[i].needs_run_off_tab
+      and weld.has_choice == (old welds)[i].has_choice
+      and weld.is_reversed
+        == if i >= first and weld.has_choice {
+          i > 0
+            and distance(welds[i - 1].stop(), weld.seam.last())
+              < distance(welds[i - 1].stop(), weld.seam.first())
+        } else {
+          (old welds)[i].is_reversed
+        }
+  }
+
   for at in first..welds.size { welds[at].follow(last_stop(welds[..at])) }
 }
 
