@@ -112,11 +112,10 @@ stay, so you can type on from `rib 1` to `rib 10`.
 
 **The order**
 - No seam is in the order twice, and every seam in it is one of the drawing's.
-- A seam that's in the order is never on offer. If its full name is typed, no seam is. Otherwise
-  any other that the search finds is. The number of seams left is the number that aren't in the
-  order.
-- If a seam's full name is typed, no other seam is the best match, and a new search selects the
-  best. So Enter then inserts that seam or nothing.
+- The seams on offer are those that the search finds and that aren't in the order. But if you type
+  the full name of one that's in the order, nothing is on offer.
+- The number of seams left is the number that aren't in the order.
+- If you type a seam's full name and don't move the selection, Enter never inserts another seam.
 - Enter puts the selected match at the insertion point, if there's any match. Backspace with nothing
   typed removes the seam before that point, if there's one. Both leave the earlier seams as they
   were and the later ones in sequence, and no other key changes the order.
@@ -126,13 +125,12 @@ stay, so you can type on from `rib 1` to `rib 10`.
 **The order file**
 - Its text is accepted exactly when each line is blank, or names a seam that no earlier line does.
   The order then has just those seams, in that sequence.
-- The text that's saved for an order is its names as drawn, each followed by LF. That's accepted
-  with the same drawing, and gives the same seams in the same sequence.
-- No file is written except by a save, which hands that text to the library's all-or-nothing write.
-  While the screen is open, only Ctrl-S saves. After that, there's a save only if it was left
-  normally.
-- A save that fails doesn't change what counts as saved, and an order differs from that exactly when
-  its sequence of names does.
+- An order is saved as its names as drawn, each followed by LF. With the same drawing, that text
+  reopens as the same seams in the same sequence.
+- No file is written except by a save, which uses the library's all-or-nothing write.
+- Ctrl-S saves if there's an order file, and no other key saves while the screen is open.
+- An order counts as unsaved exactly when its sequence of names differs from the one last opened or
+  saved. A save that fails doesn't count.
 
 **Directions**
 - An end counts as a corner exactly when its rounded distance from some mark of the drawing, on any
@@ -156,16 +154,18 @@ stay, so you can type on from `rib 1` to `rib 10`.
 - It has each seam of the order once, in turn, with the gap before it, and ends with the total.
 - It says `reversed` exactly when the points below are the drawn ones backwards, and asks for a
   run-off tab exactly when the first and last of them are both corners.
-- It's only printed once the screen has been left normally, and Ctrl-D is the only key that asks
-  for that. If the exit code is then 0, all of it was written, with a warning if it leaves seams
-  out, and it was saved if there's a file.
+- Ctrl-D is the only key that asks to finish. If the program finishes with exit code 0, all of the
+  order was printed, with a warning if it leaves seams out, and it was saved if there's a file.
 
 These are about what the program does when it doesn't crash or hang, and they take Stet's libraries
 as given.
 
 ## What's only tested
-- **Which drawings are accepted,** and the line number of a mistake. So is which names count as the
-  same, beyond identical ones, in a drawing, in an order file and when they're typed.
+- **That Ctrl-C and signals neither save nor print the order.**
+- **Which drawings are accepted,** and the line number of a mistake.
+- **That names count as the same apart from case and spacing,** in a drawing, in an order file and
+  when they're typed. The rules above rely on this for any name that isn't written exactly as drawn.
+  It fails for the Turkish pairs İ and i, and I and ı: see REVIEWS.md.
 - **An order file's bad lines,** with their numbers and messages, which lines count as blank, and
   how a file that was edited by hand is split into lines, with its CR LFs and byte order mark.
 - **That a save is all or nothing.** It's tried with simulated kills, power cuts and failing disks,
@@ -179,9 +179,9 @@ as given.
   point is in view. Paging, `unsaved` and the messages at Ctrl-S have fixed examples.
 - **How a printed point or gap is written,** such as its digits and the order of X, Y and Z. Random
   points of every size are checked to be plain decimals, and the nearest to the drawn ones.
-- **The wiring in main:** that the files are what's read, that keys reach the program, that the
-  order on the screen is the one that's saved and printed, and the exit codes for failures, Ctrl-C
-  and signals.
+- **How the parts are joined:** that the files you name are the ones read and saved, that keys reach
+  the program, that the order on the screen is the one that's saved and printed, and the exit codes
+  for failures, Ctrl-C and signals.
 - **Size and speed.** The built program is run on drawings of 100,000 seams with a mark on each. It
   has to open one in under a second of processor time, and answer Enter in under a tenth. An order
   of 5,000 marked seams has to open in under a second, and change at its start in under 0.05 s.
