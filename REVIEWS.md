@@ -65,3 +65,67 @@ These aren't counted as bugs, but each was seen, and could hurt. The likeliest t
 
 The owner has already settled a held Backspace, Ctrl-C not asking, invisible characters in names,
 and 0.9996 mm counting as 1, so those aren't listed.
+
+## 2027-01-07, a second review, of c1f8486
+One bug, in which match comes first. No save was torn, and there was no panic. The code is the same
+as in the review above, so its bug and its cases still stand.
+
+### What was tried
+All of it was on the built program, in a terminal, where the first review didn't look.
+- 160 saves, by Ctrl-S and Ctrl-D, with a disk error, a kill or a signal at one of their system
+  calls, and 60 rounds of two programs saving one file until they were stopped. The file was always
+  all of an old order or all of a new one. Also a disk that takes 7 s to sync.
+- Ranking when a name is typed only in part, names with `!`, `^`, `$` and `|`, and Greek, Korean,
+  Japanese and invisible characters.
+- Keys typed before the screen opens, other terminals' codes for keys, Ctrl-Z and `fg`, resizing, a
+  closed terminal, and `NO_COLOR`.
+- Closed or piped standard streams, a reader that stalls or leaves, and order files that are hard
+  linked or have a name of 255 bytes.
+- Slips in editing a drawing, finely drawn curves, 100,000 accented names, 100,000 bad lines in an
+  order file, a paste of 5,000 lines, and 5,000 seams picked by name.
+
+### Bugs
+**1. Typing the start of one seam's name inserts another.** The drawing is:
+
+    seam rib 1 left
+      0 0
+      100 0
+    seam rib 1 right
+      0 10
+      100 10
+
+Type `rib 1 r`, and press Enter and Ctrl-D.
+- Right: the order has `rib 1 right`. SPEC.md says that Enter appends the best match. What's typed
+  is exactly how that name begins, and `rib 1 left` doesn't even have a second `r`.
+- Seen: `rib 1 left` is first, and is inserted and printed. `rib 1 ri` does the same, whichever seam
+  is drawn first. The last typed letter isn't lit in `right`, and only `rib 1 rig` finds it. The
+  `Next:` line does name the wrong seam, so someone who reads it can catch this.
+- Also, `bracket b` inserts `bracket top` ahead of `bracket bottom`, and `frame f` inserts
+  `frame back` ahead of `frame front`. With `rib 1 pass 2` and `rib 2 pass 2`, `rib 2 p 2` inserts
+  `rib 1 pass 2`.
+
+### For the owner to decide
+These aren't counted as bugs, but each was seen, and could hurt. The likeliest to do so are first.
+
+1. **A seam with another number can come first.** With `rib 1 bottom` and `rib 10 top`, `rib 1` and
+   Enter inserts `rib 10 top`, and so does `rib 1` with a space after it. With `rib 1 pass 2` and
+   `rib 2 pass 1`, `rib 2 p 1` inserts `rib 1 pass 2`. NOTES.md lets words match in any order, and
+   promises first place only to a full name.
+2. **Two slips in a drawing are accepted without a word.** If just the line `seam b` is commented
+   out, b's points join the seam above, and the arc runs across the gap: a 100 mm seam was printed
+   as 311.803 mm. And a `oneway` that's written just above `seam b`, like a heading, goes to the
+   seam before it, so b can still be turned round. Both follow the written rules.
+3. **A seam that's drawn twice under two names is welded twice.** `a` and `a copy`, with the same
+   points, are printed there and back, with no warning.
+4. **A finely drawn seam's length can be 3% out.** A ring of radius 10 mm, with a point every tenth
+   of a degree, is printed as 61.200 mm long, and is really 62.832. One of radius 5 mm is printed as
+   32.400, and is really 31.416. NOTES.md has the rule that each leg is rounded.
+5. **An Enter that's typed before the screen opens is dropped, but the letters are kept.** With
+   `rib 1`, `rib 2` and `rib 12`, type `1`, Enter, `2`, Enter while it starts. Nothing is inserted,
+   and the next Enter inserts `rib 12`. Letters can be lost after Esc too, if they reach the program
+   together with it, as on a slow link: `web`, Esc, `lug`, Enter then inserted nothing.
+6. **A save that's said to have failed may have replaced the file.** Open an order that has `a`,
+   pick b, and press Ctrl-S while the disk fails at the save's last sync. The screen says
+   `Can't save:`, but the file is `a`, `b`. After a Backspace the screen has just a, and doesn't say
+   `unsaved`, so Ctrl-C leaves a file that differs from it.
+7. **A save parts an order file from its hard links.** The other name keeps the old order.
