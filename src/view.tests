@@ -80,6 +80,46 @@ fn screen_with_ribs() -> Screen {
   Screen { state: State { picker: Picker(seams) }, session: ui.Session.new((80, 14)) }
 }
 
+// The seams are drawn in this order, and in another run backwards.
+fn screen_with(names: [Str]) -> Screen {
+  drawn = if each(false, true) { names.reversed() } else { copy names }
+  seams = seams_of(drawn.map(name => "seam {name}, 0 0, 9 0").join(","))
+  Screen { state: State { picker: Picker(seams) }, session: ui.Session.new((80, 24)) }
+}
+
+fn picked(names: [Str], typed: Str) -> List<Text> {
+  var screen = screen_with(names)
+  _ = screen.press("{typed}\r")
+  screen.ordered()
+}
+
+test "typing the start of a name inserts that seam" {
+  expect picked(["rib 1 left", "rib 1 right"], each("rib 1 r", "rib 1 ri")) == ["rib 1 right"]
+  expect picked(["bracket top", "bracket bottom"], "bracket b") == ["bracket bottom"]
+  expect picked(["frame-back", "frame-front"], "FRAME F") == ["frame-front"]
+}
+
+test "a typed word goes with the name's word in the same place" {
+  pass = each(1, 2)
+  expect picked(["rib 1 pass 2", "rib 2 pass 1", "rib 2 pass 2"], "rib 2 p {pass}")
+    == ["rib 2 pass {pass}"]
+}
+
+test "a word that's typed whole beats one that's only begun, going from the left" {
+  expect picked(["rib 1 bottom", "rib 10 top"], each("rib 1", "rib 1 ")) == ["rib 1 bottom"]
+  expect picked(["rib-1-bottom", "rib-10-top"], "rib-1") == ["rib-1-bottom"]
+  expect picked(["rib 1 right", "rib 10 r"], "rib 1 r") == ["rib 1 right"]
+}
+
+test "the starts of a name's words are lit, and other matches are still on offer" {
+  var screen = screen_with(["rib 1 left", "rib 1 right"])
+  frame = screen.press("rib 1 r")
+  lit_runs = frame.runs()[3].filter(run => run.style.color == lit.color)
+  expect lit_runs.map(run => run.text) == ["rib", "1", "r"]
+  expect frame.text().lines()[3].contains("rib 1 right")
+  expect frame.text().lines()[4].contains("rib 1 left")
+}
+
 test "a name that's typed again appends nothing, and can be typed on" {
   var screen = screen_with_ribs()
   shown = screen.press("base\rrib 1\rRIB  1").text()
