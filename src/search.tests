@@ -1,5 +1,5 @@
 import random
-import ./spelling { matches, plain, random_letters, spelled }
+import ./spelling { begins, comes_ahead, matches, plain, random_letters, spelled, words }
 
 fn ranked(names: List<Text>, typed: Str) -> List<Text> {
   Index(names).rank(typed).map(position => names[position])
@@ -202,5 +202,67 @@ test "among similar names, the typed one is first, and next those with other acc
     found = ranked(names, typed)
     alike = names.filter(name => plain(name.replace("è", "e")) == plain(typed.replace("è", "e")))
     expect found[0] == typed and found[..alike.size].sorted() == alike.sorted()
+  }
+}
+
+// The words begin one another, and a dot or a slash doesn't end one.
+fn random_words(edit rng: random.Rng, most: Int) -> Text {
+  pool = ["b", "B", "bé", "BE", "be\u{301}a", "aB", "1", "1", "11", "1.b", "b/1"]
+  gaps = [" ", " ", " ", "-", "_", " - "]
+  var text = if rng.chance(0.1) { "_" } else { "" }
+  for index in 0..rng.between(1, most) {
+    if index > 0 { text.add(gaps[rng.below(gaps.size)]) }
+    text.add(pool[rng.below(pool.size)])
+  }
+
+  if rng.chance(0.1) { text + "-" } else { text }
+}
+
+fn worded_names(edit rng: random.Rng) -> List<Text> {
+  var names = List<Text>(), seen = Set<Text>()
+  for _ in 0..60 {
+    name = random_words(edit rng, 4)
+    if seen.add(name_key(name)) { names.push(name) }
+  }
+
+  names
+}
+
+test "names that the typed words begin come ahead, and ties go by the scores" (seed: u64) {
+  var rng = random.new(seed)
+  names = worded_names(edit rng)
+  typed = random_words(edit rng, 3)
+  by_score = fuzzy.query(plain(typed)).best_match_indexes(names, names.size).map(at => names[at])
+  var expected = copy by_score
+  expected.sort_with((a, b) => a != b and comes_ahead(a, b, typed))
+  expect ranked(names, typed) == expected
+}
+
+// Returns each word's lit letters, with a star for each of the others.
+fn lit_words(name: Str, typed: Str) -> List<Text> {
+  offsets = matched_offsets(name, typed)
+  var shown = ""
+  for (offset, char) in unicode.char_indices(name) {
+    letter = plain("{char}").replace("\u{301}", "")
+    if char is ' ' | '-' | '_' {
+      shown.add(if offsets.has(offset) { "!" } else { " " })
+    } else {
+      shown.add(if offsets.has(offset) { letter } else { "*".repeat(letter.size) })
+    }
+  }
+
+  shown.words().map(word => Text(word))
+}
+
+test "in such a name, just the starts of those words are lit" (seed: u64) {
+  var rng = random.new(seed)
+  typed = random_words(edit rng, 2)
+  for name in worded_names(edit rng).filter(name => matches(name, typed) and begins(name, typed)) {
+    var expected = List<Text>()
+    for i, word in words(name) {
+      expected.push((words(typed).get(i) else "").pad_end(word.size, '*'))
+    }
+
+    expect lit_words(name, typed) == expected
   }
 }

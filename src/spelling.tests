@@ -33,8 +33,8 @@ pub fn spelled(text: Str) -> Text { plain(text).words().list().join(" ") }
 
 // Accents still tell two names apart.
 pub fn is_same_name(a: Str, b: Str) -> Bool {
-  keys = [a, b].map(name => name.lower_ascii().replace("É", "é").words().list().join(" "))
-  keys[0] == keys[1]
+  keys = [a, b].map(name => name.lower_ascii().replace("É", "é").replace("e\u{301}", "é"))
+  keys[0].words().list() == keys[1].words().list()
 }
 
 // A name matches if it has each typed word's letters in order.
@@ -51,3 +51,27 @@ pub fn matches(name: Str, typed: Str) -> Bool {
 }
 
 expect matches("Côté-B1", "1 tE") and not matches("ab", "ba") and not matches("ab", "aa")
+
+pub fn words(text: Str) -> List<Text> {
+  plain(text).replace("-", " ").replace("_", " ").words().map(word => Text(word))
+}
+
+// Each typed word begins the word in the same place in the name.
+pub fn begins(name: Str, typed: Str) -> Bool {
+  (have, wanted) = (words(name), words(typed))
+  0 < wanted.size <= have.size
+    and List.filled_by(wanted.size, i => have[i].starts_with(wanted[i])).all(is_begun => is_begun)
+}
+
+// Whether `a` has to be offered before `b`, whatever their scores.
+pub fn comes_ahead(a: Str, b: Str, typed: Str) -> Bool {
+  if spelled(b) == spelled(typed) { return is_same_name(a, typed) }
+  if spelled(a) == spelled(typed) { return true }
+  if not begins(a, typed) or not begins(b, typed) { return begins(a, typed) }
+  for i, word in words(typed) {
+    (is_whole_in_a, is_whole_in_b) = (words(a)[i] == word, words(b)[i] == word)
+    if is_whole_in_a != is_whole_in_b { return is_whole_in_a }
+  }
+
+  false
+}
