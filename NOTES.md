@@ -44,9 +44,11 @@
 - Each leg of a seam, and each gap, is a straight line that's rounded to 0.001 mm before it's added
   up. So the figures on the screen add up exactly.
 - Matching ignores case and accents, so `SS` finds `ß`. Any kind of space separates words that can
-  match in any order. A name that's typed in full comes first, even with extra spaces, and next come
-  any that differ from what's typed only in accents. With nothing typed, the seams are in the
-  drawing's order.
+  match in any order. A name counts as typed in full even with extra spaces. With nothing typed, the
+  seams are in the drawing's order.
+- In the ranking, a dash counts as a hyphen, and a run of spaces, hyphens and underscores is one gap
+  between words. A typed hyphen or underscore still has to be in the name for it to match, but it
+  isn't lit in a name that the typed words begin.
 - Moving the insertion point keeps the highlighted match.
 - In an order file, a line of any kind of spaces is blank. A byte order mark at its start is
   skipped, unless the first line is a seam's name with the mark.

@@ -103,6 +103,20 @@ If you type the full name of a seam that's already in the order, apart from case
 nothing is on offer, and the screen gives that seam's number. Enter does nothing and the letters
 stay, so you can type on from `rib 1` to `rib 10`.
 
+## Which match comes first
+A name matches if it has the letters of each typed word in order, apart from case and accents. The
+matches are ranked like this:
+
+1. The name that's typed in full, and then any that differ from it only in accents.
+2. Names in which each typed word begins the word in the same place, apart from case and accents.
+   Here a space, hyphen or underscore ends a word. So `rib 1 r` puts `rib 1 right` ahead of
+   `rib 1 left`, and lights its `rib`, `1` and `r`. Of two such names, going from the left, the first
+   to have a typed word whole where the other doesn't comes ahead. So `rib 1` puts `rib 1 bottom`
+   ahead of `rib 10 top`.
+3. The rest.
+
+Beyond this rule the ranking is a guess, so read the `Next:` line before you press Enter.
+
 ## What's proved
 **The drawing**
 - If a drawing is accepted, its seams are those of the text, in the same order. Each has the name on
@@ -171,7 +185,7 @@ as given.
 - **That a save is all or nothing.** It's tried with simulated kills, power cuts and failing disks,
   and with two programs saving at once.
 - **Which names match, their ranking and their lit letters,** beyond a full name coming first. These
-  are compared with a plain model on random names, though the ranking relies on the matching
+  are compared with a plain model on random names, which takes ties and the rest from the matching
   library's scores. Every letter is tried in each of its cases, and so is every kind of space.
 - **The screen,** including that the highlighted row is the selected match, where it says `one-way`,
   and how typing, the arrows, Home, End and Esc work. It's compared with a plain model after every

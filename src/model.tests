@@ -354,6 +354,10 @@ fn Model.check(self, sight: Sight) {
     expect sight.offered[0] == name
   }
 
+  for row in 1..sight.offered.size {
+    expect not spelling.comes_ahead(sight.offered[row], sight.offered[row - 1], @typed)
+  }
+
   expect sight.notice
     == if repeated is some(index) {
       "{names[@order[index].which]} is already number {index + 1} in the order."
@@ -366,7 +370,14 @@ fn Model.check(self, sight: Sight) {
     }
 
   letters = @typed.replace(" ", "").char_count()
-  expect sight.lit.all(lit => spelling.matches(lit, @typed) and lit.char_count() <= letters)
+  for row, lit in sight.lit {
+    if spelling.begins(sight.offered[row], @typed) {
+      expect spelling.plain(lit) == spelling.words(@typed).join("")
+    } else {
+      expect spelling.matches(lit, @typed) and lit.char_count() <= letters
+    }
+  }
+
   expect sight.highlighted == (sight.offered.get(@row) else "")
   expect sight.order == @order_pane()
   expect sight.next == @preview_line(sight.offered)

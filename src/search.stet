@@ -14,6 +14,12 @@ fn Keys.new(name: Str) -> Keys {
   Keys { bare: text_search.fold(accented), accented }
 }
 
+const word_ends = ascii_set(" -_")
+
+fn Keys.words(self) -> List<Str> {
+  @bare.split_in(word_ends).filter(word => not word.is_empty())
+}
+
 pub spec fn Index.name_keys(self) -> [Text] { @keys.map(keys => keys.accented) }
 
 pub fn Index.new(names: [Text]) -> Index {
@@ -35,12 +41,14 @@ pub fn Index.find(self, typed: Str) -> Size? {
 pub fn Index.rank(self, typed: Str) -> List<Size> {
   claim if @find(typed) is some(named) { result.first() == named }
 
-  // A name that's typed in full comes first, and next any that differ from it only in accents. A
-  // query's words match in any order, so "rib 2 1" could otherwise lose to "rib 1 2".
+  // The matcher scores each typed word by itself, anywhere in the name, so "rib 2 1" could lose to
+  // "rib 1 2". Its order only decides between names of the same standing.
   var ranked = query(typed).best_match_indexes(@names, @names.size)
   wanted = Keys(typed)
   if not wanted.accented.is_empty() {
-    ranked.sort_by_int(position => if @keys[position].bare == wanted.bare { 0 } else { 1 })
+    typed_words = wanted.words()
+    groups = ranked.group_by(position => standing(@keys[position].bare, wanted.bare, typed_words))
+    ranked = groups.keys().sorted().flat_map(key => groups[key])
   }
 
   if @find(typed) is some(named) {
@@ -51,10 +59,41 @@ pub fn Index.rank(self, typed: Str) -> List<Size> {
   ranked
 }
 
+// The lowest comes first: a name that's typed in full but for its accents, then those that the
+// typed words begin, and then the rest. In the middle group, the leftmost whole word wins.
+fn standing(name: Str, typed: Str, typed_words: [Str]) -> (Int, List<Bool>) {
+  if name == typed { return (0, []) }
+  starts = word_starts(name, typed_words) else return (2, [])
+  (1, starts.map(start => not start.is_whole))
+}
+
+// The bytes at the start of a name's word that a typed word matches.
+data WordStart { from: Size, to: Size, is_whole: Bool }
+
+// Returns none unless there are typed words, and each begins the word in the same place in the
+// name. Both are bare of case and accents.
+fn word_starts(name: Str, typed_words: [Str]) -> List<WordStart>? {
+  if typed_words.is_empty() { return none }
+
+  var starts = List<WordStart>(), end: Size = 0
+  for typed in typed_words {
+    from = name.bytes.skip(end, word_ends)
+    end = from + (name.bytes[from..].find_in(word_ends) else name.size - from)
+    if not name.bytes[from..end].starts_with(typed) { return none }
+    starts.push(WordStart { from, to: from + typed.size, is_whole: from + typed.size == end })
+  }
+
+  starts
+}
+
 // Returns the byte offsets of the characters in `name` that matched.
 pub fn matched_offsets(name: Str, typed: Str) -> List<Size> {
-  spelling = spell_out(name)
+  (spelling, bare) = (spell_out(name), spell_bare(name))
   var offsets = query(typed).match_offsets(spelling.text).map(offset => spelling.origins[offset])
+  if not offsets.is_empty() and word_starts(bare.text, Keys(typed).words()) is some(starts) {
+    offsets = starts.flat_map(start => copy bare.origins[start.from..start.to])
+  }
+
   offsets.dedup()
   offsets
 }
@@ -81,6 +120,20 @@ fn spell_out(written: Str) -> Spelling {
     }
 
     spelling.origins.grow_to(spelling.text.size, offset)
+  }
+
+  spelling
+}
+
+// Has the same words as the bare key. It goes by graphemes, to keep each letter with its accents.
+fn spell_bare(written: Str) -> Spelling {
+  var spelling = Spelling {}, offset: Size = 0
+  for letter in unicode.graphemes(written) {
+    // A key has no space at its ends.
+    if unicode.trim(letter) != letter { spelling.text.push(' ') }
+    spelling.text.add(Keys(letter).bare)
+    spelling.origins.grow_to(spelling.text.size, offset)
+    offset += letter.size
   }
 
   spelling

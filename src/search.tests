@@ -65,7 +65,10 @@ test "the matches are the names that have the letters, each once and the best fi
   in_full = found.count(name => spelled(name) == spelled(typed))
   expect found[..in_full].all(name => spelled(name) == spelled(typed))
 
-  scores = found[in_full..].map(name => fuzzy.query(plain(typed)).score(name))
+  begun = found[in_full..].count(name => begins(name, typed))
+  expect found[in_full..in_full + begun].all(name => begins(name, typed))
+
+  scores = found[in_full + begun..].map(name => fuzzy.query(plain(typed)).score(name))
   expect scores.reversed().map(score => score else panic("it matched")).is_sorted()
 }
 
@@ -106,8 +109,13 @@ test "the lit letters spell what was typed, and no more" (seed: u64) {
       continue
     }
 
-    // Two words may share a letter.
     lit = plain(offsets.map(offset => "{name[offset..].char_list()[0]}").join(""))
+    if begins(name, typed) {
+      expect lit == words(typed).join("")
+      continue
+    }
+
+    // Two words may share a letter.
     wanted = plain(typed).replace(" ", "")
     expect matches(lit, typed) and lit.size <= wanted.size
     expect lit.bytes.all(letter => wanted.has(letter))
@@ -265,4 +273,16 @@ test "in such a name, just the starts of those words are lit" (seed: u64) {
 
     expect lit_words(name, typed) == expected
   }
+}
+
+test "the start of a word is found and lit in any script, however it's encoded" {
+  (word, start) = each(("Stoß", "STOS"), ("йод", "Й"), ("한글", "한"), ("がわ", "が"), ("ᾳβ", "ΑΙ"))
+  gap = each(" ", "\u{a0}", "_", "\u{2011}", " \u{301}")
+  first = each(unicode.nfc(word), unicode.nfd(word))
+  name = "{first}{gap}{first}"
+  expect ranked(["{word} x", name], "{start} {start}") == [name, "{word} x"]
+
+  offsets = matched_offsets(name, "{start} {start}")
+  (before, after) = (offsets[..offsets.size / 2], offsets[offsets.size / 2..])
+  expect before[0] == 0 and after == before.map(offset => offset + first.size + gap.size)
 }
