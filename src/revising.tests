@@ -174,6 +174,57 @@ test "whether a saved seam is one-way comes from today's drawing" with scenarios
   })
 }
 
+const riser_part = "seam top\n0 5 200\n100 5 200 corner\nseam riser\noneway\n100 5 0\n100 5 200\n"
+
+// What the program wrote to the terminal after it had closed its screen.
+fn messages(app: HostProcess) -> List<Text> {
+  after = app.terminal_output().split_text("\x1b[?1049l").last() else panic("there's a last part")
+  var pane = tui.Pane.new(200, 24, 0)
+  _ = pane.push(after.bytes)
+  pane.frame(0).text().lines().filter(line => not line.is_blank()).map(line => Text(line.trim()))
+}
+
+test "a one-way seam that a corner reverses has a warning in all three places" with scenarios {
+  with_part(() => {
+    write_file("part.seams", riser_part)
+    app = open("")
+    expect pane(press(app, "riser\rtop\r"), 1)[..5] == [
+      "1. riser",
+      "reversed, one-way, 200.000 mm long",
+      "(100, 5, 200) → (100, 5, 0)",
+      "against its one-way direction",
+      "travel 200.000 mm by (0, 0, 200)",
+    ]
+
+    app.type_text(ctrl_d)
+    expect app.wait_for_exit(1s) == 0
+    expect messages(app) == ["seam-order: riser is welded against its one-way direction"]
+    expect app.stdout() == """
+      1. riser: reversed, 200.000 mm long, against its one-way direction
+        100 5 200
+        100 5 0
+      travel 200.000 mm by (0, 0, 200)
+      2. top: reversed, 100.000 mm long
+        100 5 200
+        0 5 200
+      Total travel 200.000 mm
+
+      """
+  })
+}
+
+test "with a corner at each end, it runs as drawn and only needs a tab" with scenarios {
+  with_part(() => {
+    write_file("part.seams", riser_part.replace("100 5 0\n", "100 5 0 corner\n"))
+    app = open("")
+    expect not press(app, "riser\rtop\r").contains("against")
+
+    app.type_text(ctrl_d)
+    expect app.wait_for_exit(1s) == 0 and messages(app).is_empty()
+    expect app.stdout().lines()[0] == "1. riser: as drawn, 200.000 mm long, needs a run-off tab"
+  })
+}
+
 fn refusal(file: Str) -> Text {
   result = scenarios.run_command("part.seams --order {file}")
   expect result.exit_code == 1 and result.stdout.is_empty()
