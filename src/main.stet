@@ -61,8 +61,12 @@ fn run_on_screen(edit state: view.State) -> ui.Ending {
 fn print_order(picker: Picker) -> u8 {
   claim if result == 0 { io.printed() == report.text(picker.order).bytes }
 
-  // An order that leaves seams out never passes without a warning.
-  claim if result == 0 { (Log.line called) == (picker.seams_left() > 0) }
+  // There's a warning for each one-way seam that runs backwards, one if seams are left out, and no
+  // others.
+  spec backwards = picker.order.welds.count(weld => weld.seam.is_one_way and weld.is_reversed)
+  claim if result == 0 {
+    Log.line.calls.size == backwards + if picker.seams_left() > 0 { 1 } else { 0 }
+  }
 
   io.write_stdout(report.text(picker.order)) catch e {
     return io.report(1, "seam-order: can't print the order: {e}")

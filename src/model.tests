@@ -46,7 +46,7 @@ table Move | key: Str {
 type Step = pick(Which) | remove | move(Move)
 type Steps = List<Step> where it.size <= 12
 
-data Laid { which: Which, path: List<Mark>, is_reversed: Bool, needs_tab: Bool }
+data Laid { which: Which, path: List<Mark>, is_reversed: Bool, needs_tab: Bool, is_against: Bool }
 
 fn micrometers(a: Mark, b: Mark) -> Int {
   squared = (b.x - a.x).pow(2) + (b.y - a.y).pow(2) + (b.z - a.z).pow(2)
@@ -85,8 +85,8 @@ fn lay(which: Which, seams: [Drawn], earlier: [Laid]) -> Laid {
   Drawn { marks, is_one_way } = seams[which]
   needs_tab = stops_on_corner(marks, seams) and stops_on_corner(marks.reversed(), seams)
   ways = [
-    Laid { which, path: marks, is_reversed: false, needs_tab },
-    Laid { which, path: marks.reversed(), is_reversed: true, needs_tab },
+    Laid { which, path: marks, is_reversed: false, needs_tab, is_against: false },
+    Laid { which, path: marks.reversed(), is_reversed: true, needs_tab, is_against: is_one_way },
   ]
   ways.min_by(way => {
     travel = if earlier.last() is some(last) {
@@ -95,7 +95,7 @@ fn lay(which: Which, seams: [Drawn], earlier: [Laid]) -> Laid {
       0
     }
 
-    (stops_on_corner(way.path, seams), is_one_way and way.is_reversed, travel)
+    (stops_on_corner(way.path, seams), way.is_against, travel)
   }) else panic("there are two ways")
 }
 
@@ -132,8 +132,10 @@ fn expected_report(order: [Laid]) -> Text {
       text.add("{travel_line(end_of(order[index - 1].path), laid.path[0])}\n")
     }
 
-    tab = if laid.needs_tab { ", needs a run-off tab" } else { "" }
-    text.add("{index + 1}. {names[laid.which]}: {laid.direction()}, {laid.length()}{tab}\n")
+    text.add("{index + 1}. {names[laid.which]}: {laid.direction()}, {laid.length()}")
+    if laid.needs_tab { text.add(", needs a run-off tab") }
+    if laid.is_against { text.add(", against its one-way direction") }
+    text.add("\n")
     for mark in laid.path { text.add("  {coordinates([mark.x, mark.y, mark.z], " ")}\n") }
   }
 
@@ -328,6 +330,7 @@ fn Model.order_pane(self) -> List<Text> {
     lines.push("{@direction(laid)}, {laid.length()}")
     lines.push("({ends[0]}) → ({ends[1]})")
     if laid.needs_tab { lines.push("needs a run-off tab") }
+    if laid.is_against { lines.push("against its one-way direction") }
   }
 
   lines + [total_line(@order)]

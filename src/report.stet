@@ -48,8 +48,8 @@ spec fn entries(welds: [Weld], corners: Corners) -> [u8] {
     + entry(welds.size, last, corners)
 }
 
-// The word for the direction goes with the order of the points below it, and the tab with the
-// marks.
+// The word for the direction and the one-way warning go with the order of the points below them,
+// and the tab with the marks.
 spec fn entry(number: Int, weld: Weld, corners: Corners) -> [u8] {
   seam = weld.seam
   (word, points) = if weld.is_reversed {
@@ -60,6 +60,7 @@ spec fn entry(number: Int, weld: Weld, corners: Corners) -> [u8] {
 
   has_two_corners = corners.is_near(points[0]) and corners.is_near(points[points.size - 1])
   "{number}. {seam.name}: {word}, {seam.length} mm long"
+    + (if seam.is_one_way and weld.is_reversed { ", against its one-way direction" } else { "" })
     + (if has_two_corners { ", needs a run-off tab\n" } else { "\n" })
     + point_lines(points)
 }
