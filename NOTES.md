@@ -1,11 +1,7 @@
 # Notes
 
 ## Open questions
-- **What should a one-way seam do when its last point is a corner and its first isn't?** The ticket
-  says that it runs as drawn, but that would put its crater on the corner, which SPEC.md and rule 3
-  forbid. For now it's reversed, and the screen says `reversed, one-way`. The printed order just
-  says `reversed`. The other choices are to run it as drawn with a run-off tab, which would change
-  rules 3 and 4, or to refuse the drawing.
+None.
 
 ## Rules that must always hold
 1. No seam is welded twice.
@@ -29,6 +25,7 @@
 16. A one-way seam is never turned round to save travel, however the order was built, changed or
     reopened. It runs as drawn unless that would break rule 3.
 17. A `oneway` line applies only to its own seam, and changes none of its points or its length.
+18. A one-way seam is never printed backwards without a warning.
 
 ## Other rules
 - A drawing is UTF-8 text with at least one seam, and a seam has at least two different points.
@@ -55,6 +52,7 @@
 - A repeated name is reported as it's drawn, and an unknown one as it's written, on every line.
 - Only Ctrl-S and Ctrl-D save, and they do even if nothing is `unsaved`. Ctrl-C and signals don't
   ask first. The file isn't locked or read again, so a save overwrites anyone else's change.
+- The warnings about reversed one-way seams come before the order is printed, even if that fails.
 - An order that leaves seams out is still printed, with a warning on standard error, and exit code 0.
 - The exit code is 1 if the drawing, the order file, the terminal or the output can't be used, 2
   for a wrong command line, and 130 after Ctrl-C.

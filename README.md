@@ -48,8 +48,10 @@ in lower case, and can come anywhere among the seam's lines, once or more. The s
 `as drawn, one-way`, and the printed order just `as drawn`.
 
 **Corners come first.** If a one-way seam's last point is a corner and its first isn't, it's still
-reversed to keep its crater off the corner, and the screen says `reversed, one-way`. With a corner
-at each end, it runs as drawn and needs a run-off tab.
+reversed to keep its crater off the corner, and the screen says `reversed, one-way`. The order on
+the screen has `against its one-way direction` under it, its printed line ends with those words, and
+standard error has a line that names it. The exit code is still 0. With a corner at each end, it
+runs as drawn and needs a run-off tab.
 
 All the rest of a `seam` line is the name, so `weld #3` and `top corner` are names, and that line
 can't have a comment or a point on it.
@@ -168,8 +170,10 @@ Beyond this rule the ranking is a guess, so read the `Next:` line before you pre
 - It has each seam of the order once, in turn, with the gap before it, and ends with the total.
 - It says `reversed` exactly when the points below are the drawn ones backwards, and asks for a
   run-off tab exactly when the first and last of them are both corners.
+- It says `against its one-way direction` exactly when a one-way seam's points are backwards.
 - Ctrl-D is the only key that asks to finish. If the program finishes with exit code 0, all of the
-  order was printed, with a warning if it leaves seams out, and it was saved if there's a file.
+  order was printed, and it was saved if there's a file. There was a line on standard error for each
+  one-way seam that's reversed, and one if the order leaves seams out. Their words are only tested.
 
 These are about what the program does when it doesn't crash or hang, and they take Stet's libraries
 as given.
@@ -187,10 +191,10 @@ as given.
 - **Which names match, their ranking and their lit letters,** beyond a full name coming first. These
   are compared with a plain model on random names, which takes ties and the rest from the matching
   library's scores. Every letter is tried in each of its cases, and so is every kind of space.
-- **The screen,** including that the highlighted row is the selected match, where it says `one-way`,
-  and how typing, the arrows, Home, End and Esc work. It's compared with a plain model after every
-  key of random sessions, on drawings of six seams. Other random sessions check that the insertion
-  point is in view. Paging, `unsaved` and the messages at Ctrl-S have fixed examples.
+- **The screen,** including that the highlighted row is the selected match, what it says of one-way
+  seams, and how typing, the arrows, Home, End and Esc work. It's compared with a plain model after
+  every key of random sessions, on drawings of six seams. Other random sessions check that the
+  insertion point is in view. Paging, `unsaved` and the messages at Ctrl-S have fixed examples.
 - **How a printed point or gap is written,** such as its digits and the order of X, Y and Z. Random
   points of every size are checked to be plain decimals, and the nearest to the drawn ones.
 - **How the parts are joined:** that the files you name are the ones read and saved, that keys reach

@@ -14,6 +14,7 @@ import ./picker { Picker }
 import ./report
 import ./seam { Seam }
 import ./view
+import ./wording
 
 // Picks the order in which a robot welds the seams in DRAWING, and prints it at Ctrl-D.
 data Options {
@@ -66,6 +67,15 @@ fn print_order(picker: Picker) -> u8 {
   spec backwards = picker.order.welds.count(weld => weld.seam.is_one_way and weld.is_reversed)
   claim if result == 0 {
     Log.line.calls.size == backwards + if picker.seams_left() > 0 { 1 } else { 0 }
+  }
+
+  // These come first, since a print that fails or is stopped may still have put out such a seam.
+  for weld in picker.order.welds {
+    if weld.is_against_one_way() {
+      Log.line(
+        "seam-order: {system.unquoted_line("{weld.seam.name} is welded {wording.one_way_flag}")}"
+      )
+    }
   }
 
   io.write_stdout(report.text(picker.order)) catch e {

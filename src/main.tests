@@ -67,6 +67,20 @@ test "an order that can't be printed isn't a success" {
   expect Log.lines.size == 1 and Log.lines[0].starts_with("seam-order: can't print the order: ")
 }
 
+test "each one-way seam that's reversed is named, even if the print then fails" {
+  seams = drawing.parse(
+    "seam rib 1\noneway\n0 0\n9 0 corner\nseam web\n0 5\n9 0\nseam up\noneway\n9 0\n9 9\n"
+      + "seam rib 2\noneway\n0 9\n9 0\nseam unused\noneway\n0 7\n9 0\n"
+  )
+  Stdout.lost = each(false, true)
+  expect print_order(Picker(seams, [3, 1, 2, 0])) == if Stdout.lost { 1 } else { 0 }
+  expect Log.lines.size == 3
+    and Log.lines[..2] == [
+      "seam-order: rib 2 is welded against its one-way direction",
+      "seam-order: rib 1 is welded against its one-way direction",
+    ]
+}
+
 test "a wrong command line exits with 2" {
   Env.arguments = each([], ["part.seams", "other.seams"], ["--fast", "part.seams"])
   expect main() == 2 and Stdout.out.is_empty()

@@ -24,6 +24,7 @@ fn add_weld(edit report: Text, number: Int, weld: Weld) {
   }
 
   report.add("{number}. {weld.seam.name}: {wording.direction(weld)}, {wording.length(weld)}")
+  if weld.is_against_one_way() { report.add(", {wording.one_way_flag}") }
   report.add(if weld.needs_run_off_tab { ", {wording.tab_flag}\n" } else { "\n" })
   add_points(edit report, weld.path())
 }

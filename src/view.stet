@@ -196,6 +196,7 @@ fn order_item(order: Order, row: Size) {
     ui.text("{wording.direction_on_screen(weld)}, {wording.length(weld)}")
     ui.text("{wording.vector(weld.start())} → {wording.vector(weld.stop())}", style: muted)
     if weld.needs_run_off_tab { ui.text(wording.tab_flag, style: warning) }
+    if weld.is_against_one_way() { ui.text(wording.one_way_flag, style: warning) }
   })
 }
 

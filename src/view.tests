@@ -186,6 +186,14 @@ test "`one-way` follows the direction, even where a corner has reversed it" {
   expect shown.contains("Next: lug, as drawn, one-way, needs a run-off tab, travel 5.000 mm\n")
 }
 
+test "a reversed one-way seam's warning looks like a run-off tab's" {
+  seams = seams_of("seam riser, oneway, 0 0, 0 9 corner, seam lug, 5 0 corner, 0 9")
+  var screen = Screen { state: State { picker: Picker(seams) }, session: ui.Session.new((80, 24)) }
+  runs = screen.press("\r\r").runs().flat_map(row => row)
+  expect runs.filter(run => run.style == warning).map(run => run.text.trim_end())
+    == ["against its one-way direction", "needs a run-off tab"]
+}
+
 test "a long order scrolls, and a change brings its end back into view" {
   var screen = Screen((80, 12))
   expect screen.press("\r".repeat(5)).text().contains("5. lug")

@@ -71,6 +71,8 @@ pub spec fn starts_at_nearer_end(weld: Weld, corners: Corners, torch: Point?) ->
   }
 }
 
+pub fn Weld.is_against_one_way(self) -> Bool { @seam.is_one_way and @is_reversed }
+
 pub fn Weld.start(self) -> Point {
   if @is_reversed { @seam.last() } else { @seam.first() }
 }

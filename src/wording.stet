@@ -3,12 +3,13 @@ import ./geometry { Gap, Vector }
 import ./weld { Weld }
 
 pub const tab_flag: Str = "needs a run-off tab"
+pub const one_way_flag: Str = "against its one-way direction"
 
 pub fn direction(weld: Weld) -> Str {
   if weld.is_reversed { "reversed" } else { "as drawn" }
 }
 
-// Only the screen says that a seam is one-way. The printed order doesn't.
+// The printed order only says that a seam is one-way if it's reversed, by `one_way_flag`.
 pub fn direction_on_screen(weld: Weld) -> Text {
   if weld.seam.is_one_way { "{direction(weld)}, one-way" } else { direction(weld) }
 }
