@@ -363,6 +363,52 @@ test "a name like a comment is saved, and so is an empty order" with scenarios {
   })
 }
 
+// Opens an order file that has `a`, and then changes it from elsewhere.
+fn open_and_change() -> HostProcess {
+  write_file("job.order", "a\n")
+  app = open()
+  write_file("job.order", "c\nb\na\n")
+  app
+}
+
+test "Ctrl-D leaves a file that has changed, and still prints" with scenarios {
+  with_part(() => {
+    app = open_and_change()
+    app.type_text(each("", ctrl_s) + ctrl_d)
+    expect app.wait_for_exit(1s) == 1 and printed(app) == "1. a: as drawn Total travel 0.000 mm"
+    expect messages(app)[0] == "seam-order: can't save the order: job.order: the file has changed"
+    expect read_file("job.order") == "c\nb\na\n"
+  })
+}
+
+test "a file that was deleted is written again" with scenarios {
+  with_part(() => {
+    app = open_and_change()
+    scenarios.remove_file("job.order")
+    app.type_text(ctrl_d)
+    expect app.wait_for_exit(1s) == 0 and read_file("job.order") == "a\n"
+  })
+}
+
+test "Ctrl-S only replaces a changed file as the very next key after a refusal" with scenarios {
+  with_part(() => {
+    app = open_and_change()
+    for keys in ["b\r" + ctrl_s, left + ctrl_s] {
+      screen = press(app, keys)
+      expect screen.contains("Can't save: job.order: the file has changed")
+      expect screen.contains("Another Ctrl-S will replace the file.") and screen.contains("unsaved")
+      expect read_file("job.order") == "c\nb\na\n"
+    }
+
+    saved = press(app, ctrl_s)
+    expect not saved.contains("Can't save") and not saved.contains("unsaved")
+    expect read_file("job.order") == "a\nb\n"
+
+    app.type_text(end + "c\r" + ctrl_d)
+    expect app.wait_for_exit(1s) == 0 and read_file("job.order") == "a\nb\nc\n"
+  })
+}
+
 test "whatever fails, the file has all of the old order or all of the new" with scenarios {
   with_part(() => {
     (before, after) = ("rib 1\nc\n", "b\nrib 1\nc\na\n")
