@@ -1,6 +1,7 @@
 // Opens, changes and saves orders with the real main, on a simulated machine.
+import random
 import extra/tui
-import server/scenarios { HostProcess, read_file, start_command, write_file }
+import server/scenarios { HostProcess, read_file, read_file_bytes, start_command, write_file }
 import ./main
 
 const part = "seam a\n0 0\n100 0\nseam b\n0 10\n100 10\nseam c\n0 20\n100 20\n"
@@ -409,6 +410,69 @@ test "Ctrl-S only replaces a changed file as the very next key after a refusal" 
   })
 }
 
+// The first four can be opened, and two of those differ only in how they're written.
+fn random_contents(edit rng: random.Rng, kinds: Int) -> List<u8>? {
+  match rng.below(kinds) {
+    0 => none
+    1 => copy "".bytes
+    2 => copy "a\n".bytes
+    3 => copy "A\r\n".bytes
+    4 => copy "b\n".bytes
+    else => concat([[u8(0xf4)], "\n"])
+  }
+}
+
+fn put_order_file(contents: List<u8>?) {
+  if contents is some(bytes) {
+    write_file("job.order", bytes)
+  } else {
+    scenarios.remove_file("job.order")
+  }
+}
+
+test "a save never replaces someone else's change unless it's told to" (seed: u64) with scenarios {
+  with_part(() => {
+    var rng = random.new(seed), was_just_refused = false
+    var on_disk = random_contents(edit rng, 4)
+    var known = copy on_disk, has_a = on_disk is some(bytes) and not bytes.is_empty()
+    put_order_file(on_disk)
+    app = open()
+    for step in 0..=12 {
+      order = if has_a { "a\n" } else { "" }
+      is_safe = on_disk is none or on_disk == known
+      match if step == 12 { -1 } else { rng.below(7) } {
+        -1 => {
+          app.type_text(ctrl_d)
+          expect app.wait_for_exit(1s) == if is_safe { 0 } else { 1 }
+          if is_safe { on_disk = copy order.bytes }
+        }
+        0..=1 => {
+          on_disk = random_contents(edit rng, 6)
+          put_order_file(on_disk)
+        }
+        2..=4 => {
+          was_just_refused = not is_safe and not was_just_refused
+          screen = press(app, ctrl_s)
+          expect screen.contains("Can't save") == was_just_refused
+          expect screen.contains("Another Ctrl-S") == was_just_refused
+          if not was_just_refused { (on_disk, known) = (copy order.bytes, copy order.bytes) }
+        }
+        5 => {
+          _ = press(app, if has_a { backspace } else { "a\r" })
+          (has_a, was_just_refused) = (not has_a, false)
+        }
+        else => {
+          other_keys = [right, escape, "\x1b[B", "\x1b[5~", "\x1b[15~", "\t"]
+          expect not press(app, other_keys[rng.below(other_keys.size)]).contains("Another Ctrl-S")
+          was_just_refused = false
+        }
+      }
+
+      expect read_file_bytes("job.order") == on_disk
+    }
+  })
+}
+
 test "whatever fails, the file has all of the old order or all of the new" with scenarios {
   with_part(() => {
     (before, after) = ("rib 1\nc\n", "b\nrib 1\nc\na\n")
@@ -428,17 +492,20 @@ test "whatever fails, the file has all of the old order or all of the new" with 
   })
 }
 
-test "two programs that save at once leave one whole order" with scenarios {
+test "of two programs that save at once, one is refused and the other's order is kept"
+    with scenarios {
   with_part(() => {
+    if each(false, true) { write_file("job.order", "") }
     (first, second) = (open(), open())
     _ = press(first, "a\rb\rc\r")
     _ = press(second, "rib 1\r")
-    simulate(only: [], () => {
+    codes = simulate(only: [], () => {
       first.type_text(ctrl_d)
       second.type_text(ctrl_d)
-      expect first.wait_for_exit(1m) == 0 and second.wait_for_exit(1m) == 0
+      (first.wait_for_exit(1m), second.wait_for_exit(1m))
     })
 
-    expect read_file("job.order") is some("a\nb\nc\n" | "rib 1\n")
+    expect codes is (some(0), some(1)) | (some(1), some(0))
+    expect read_file("job.order") == if codes.0 == 0 { "a\nb\nc\n" } else { "rib 1\n" }
   })
 }
