@@ -26,6 +26,8 @@ None.
     reopened. It runs as drawn unless that would break rule 3.
 17. A `oneway` line applies only to its own seam, and changes none of its points or its length.
 18. A one-way seam is never printed backwards without a warning.
+19. A save never replaces contents other than those last opened or saved, unless it's a Ctrl-S
+    straight after one that was refused for that. README.md gives the limit.
 
 ## Other rules
 - A drawing is UTF-8 text with at least one seam, and a seam has at least two different points.
@@ -51,7 +53,10 @@ None.
   skipped, unless the first line is a seam's name with the mark.
 - A repeated name is reported as it's drawn, and an unknown one as it's written, on every line.
 - Only Ctrl-S and Ctrl-D save, and they do even if nothing is `unsaved`. Ctrl-C and signals don't
-  ask first. The file isn't locked or read again, so a save overwrites anyone else's change.
+  ask first.
+- The order file has changed if any of its bytes has, even if it names the same seams, or the ones
+  being saved. A save that failed after it had replaced the file counts as such a change.
+- The second Ctrl-S replaces the file even if it has changed again since the first.
 - The warnings about reversed one-way seams come before the order is printed, even if that fails.
 - An order that leaves seams out is still printed, with a warning on standard error, and exit code 0.
 - The exit code is 1 if the drawing, the order file, the terminal or the output can't be used, 2

@@ -75,6 +75,11 @@ The screen says `unsaved` while the sequence differs from the one last opened or
 too, and then prints. If that save fails, it still prints, says why, and exits with 1. Ctrl-C and
 signals leave the file as it was last saved. A save replaces all of the file or none of it.
 
+If the file's contents aren't those last opened or saved, or it was missing and has since appeared,
+a save fails, leaves it alone and says that the file has changed. After Ctrl-S, another Ctrl-S
+replaces the file if it's the very next key. A deleted file is written again. A change that's made
+in the instant of saving may go unseen, and be lost.
+
 To replace seam 2, run the same command again. Press Left, and `> next seam goes here` appears after
 web-back. Press Backspace to remove web-back, type `boss`, and press Enter and Ctrl-D. The later
 seams keep their sequence, and their numbers, directions and travel are worked out again.
@@ -143,7 +148,10 @@ Beyond this rule the ranking is a guess, so read the `Next:` line before you pre
   The order then has just those seams, in that sequence.
 - An order is saved as its names as drawn, each followed by LF. With the same drawing, that text
   reopens as the same seams in the same sequence.
-- No file is written except by a save, which uses the library's all-or-nothing write.
+- No file is written except by a save, which uses the library's all-or-nothing writes.
+- A save asks the library to replace the file only if it's missing or has the contents last opened
+  or saved. The exceptions are a device such as /dev/null, and a Ctrl-S straight after one that was
+  refused because the file had changed.
 - Ctrl-S saves if there's an order file, and no other key saves while the screen is open.
 - An order counts as unsaved exactly when its sequence of names differs from the one last opened or
   saved. A save that fails doesn't count.
@@ -188,6 +196,8 @@ as given.
   how a file that was edited by hand is split into lines, with its CR LFs and byte order mark.
 - **That a save is all or nothing.** It's tried with simulated kills, power cuts and failing disks,
   and with two programs saving at once.
+- **That a changed file is left alone from start to finish,** and that an unchanged or deleted one is
+  saved. Random sessions, in which someone else changes the file, are compared with a plain model.
 - **Which names match, their ranking and their lit letters,** beyond a full name coming first. These
   are compared with a plain model on random names, which takes ties and the rest from the matching
   library's scores. Every letter is tried in each of its cases, and so is every kind of space.

@@ -9,7 +9,7 @@ import terminal
 import extra/term_ui as ui
 import ./drawing
 import ./name_list
-import ./order_file { OrderFile }
+import ./order_file { OrderFile, why_not_saved }
 import ./picker { Picker }
 import ./report
 import ./seam { Seam }
@@ -27,21 +27,26 @@ Options is cli.Cli { drawing as "DRAWING", order as "--order FILE" }
 // How long the program has to finish after a signal such as SIGTERM.
 const time_to_stop = 5s
 
+// An order file's bytes, which are none if it's missing, and the positions of the seams it names.
+data Opened { contents: List<u8>? = none, positions: List<Size> = [] }
+
 // Returns none, after saying why, if the file can't be read or has bad lines.
-fn read_order(file: cli.File, seams: [Seam]) -> List<Size>? {
+fn read_order(file: cli.File, seams: [Seam]) -> Opened? {
   names = io.read_text(file.path()) catch e {
-    if e.reason is :missing { return some([]) }
+    if e.reason is :missing { return Opened {} }
     Log.line("seam-order: {system.unquoted_line(e.unquoted())}")
     return none
   }
 
-  name_list.parse(names, seams) catch bad {
+  positions = name_list.parse(names, seams) catch bad {
     for line in bad.lines {
       Log.line("seam-order: {system.unquoted_line("{file.text()}: {line.message()}")}")
     }
 
     return none
   }
+
+  Opened { contents: names.into_bytes(), positions }
 }
 
 fn run_on_screen(edit state: view.State) -> ui.Ending {
@@ -97,14 +102,17 @@ fn finish(edit state: view.State) -> u8 {
     print_order returned 0 and ((old state).file is none or OrderFile.save returned _)
   }
 
-  claim before OrderFile.save(_, order) { identical(order, old state.picker.order) }
+  claim before OrderFile.save(_, order, replaces_changes) {
+    identical(order, old state.picker.order) and not replaces_changes
+  }
+
   claim before print_order(picker) { identical(picker, old state.picker) }
 
   var save_code: u8 = 0
   if edit state.file is some(file) {
     file.save(state.picker.order) catch e {
       save_code =
-        io.report(1, "seam-order: can't save the order: {system.unquoted_line(e.unquoted())}")
+        io.report(1, "seam-order: can't save the order: {system.unquoted_line(why_not_saved(e))}")
     }
   }
 
@@ -133,14 +141,14 @@ fn main() -> u8 {
     return io.report(1, "seam-order: line {mistake.line_number}: {mistake.problem.message}")
   }
 
-  opened: List<Size> = if options.order is some(named) {
+  opened = if options.order is some(named) {
     read_order(named, seams) else return 1
   } else {
-    []
+    Opened {}
   }
 
-  picker = Picker(seams, opened)
-  file = options.order.map(named => OrderFile(named.path(), picker.order))
+  picker = Picker(seams, opened.positions)
+  file = options.order.map(named => OrderFile(named.path(), opened.contents, picker.order))
   var state = view.State { picker, file }
   ending = run_on_screen(edit state) catch e {
     return io.report(1, "seam-order: can't use the terminal: {e}")

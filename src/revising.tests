@@ -319,7 +319,7 @@ test "a save that fails says why, and can be tried again" with scenarios {
     app = open("--order new/job.order")
     failed = press(app, "a\r" + ctrl_s)
     expect failed.contains("Can't save: new/job.order: no such file or folder")
-    expect failed.contains("unsaved")
+    expect failed.contains("unsaved") and not failed.contains("Another Ctrl-S")
 
     next = press(app, "b")
     expect not next.contains("Can't save") and next.contains("unsaved")
@@ -407,6 +407,26 @@ test "Ctrl-S only replaces a changed file as the very next key after a refusal" 
 
     app.type_text(end + "c\r" + ctrl_d)
     expect app.wait_for_exit(1s) == 0 and read_file("job.order") == "a\nb\nc\n"
+  })
+}
+
+test "the second Ctrl-S replaces a file that has changed again, but only once" with scenarios {
+  with_part(() => {
+    app = open_and_change()
+    _ = press(app, ctrl_s)
+    write_file("job.order", "b\n")
+    expect not press(app, ctrl_s).contains("Can't save") and read_file("job.order") == "a\n"
+
+    write_file("job.order", "c\n")
+    expect press(app, ctrl_s).contains("has changed") and read_file("job.order") == "c\n"
+  })
+}
+
+test "an order can be saved to /dev/null again and again" with scenarios {
+  with_part(() => {
+    app = open("--order /dev/null")
+    app.type_text("a\r" + ctrl_s + ctrl_d)
+    expect app.wait_for_exit(1s) == 0
   })
 }
 

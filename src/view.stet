@@ -1,9 +1,10 @@
 // What the screen shows, and what each key does.
+import io
 import extra/term_ui as ui
 import extra/tui { Style, StyledRange }
 import ./geometry { distance }
 import ./order { Order, has_one_more }
-import ./order_file { OrderFile }
+import ./order_file { OrderFile, why_not_saved }
 import ./picker { Picker }
 import ./search
 import ./wording
@@ -18,6 +19,8 @@ pub data State {
   file: OrderFile? = none,
   // Why Ctrl-S didn't save, if it was the last key.
   notice: Text? = none,
+  // Whether that was because the file has changed, so that another Ctrl-S replaces it.
+  offers_to_replace: Bool = false,
 }
 
 pub fn show(edit state: State) {
@@ -44,11 +47,15 @@ pub fn show(edit state: State) {
   })
 
   if state.notice is some(notice) { ui.text(notice, style: warning) }
+  if state.offers_to_replace {
+    ui.text("Another Ctrl-S will replace the file.", style: warning)
+  }
+
   preview_line(picker)
   help_lines(picker)
 }
 
-// Sees every key first, since any of them clears the notice. Returns true for Ctrl-S.
+// Sees every key first, since any of them clears the notice and the offer. Returns true for Ctrl-S.
 fn handle_save_key(edit state: State, event: tui.Event) -> Bool {
   claim identical(state.picker, old state.picker)
   claim never uses files except [OrderFile.save]
@@ -56,11 +63,22 @@ fn handle_save_key(edit state: State, event: tui.Event) -> Bool {
     == (event is :key(:char('s'), :ctrl) and (old state).file is not none)
   claim before OrderFile.save(_, order) { identical(order, old state.picker.order) }
 
+  // Someone else's change is only replaced by the very next key after a save was refused for it.
+  claim before OrderFile.save(_, _, replaces_changes) {
+    replaces_changes == old state.offers_to_replace
+  }
+
+  claim state.offers_to_replace == (OrderFile.save failed io.Error { reason: :changed, .. })
+
+  replaces_changes = replace(edit state.offers_to_replace, false)
   state.notice = none
   if event is not :key(:char('s'), :ctrl) { return false }
 
   if edit state.file is some(file) {
-    file.save(state.picker.order) catch e { state.notice = "Can't save: {e.unquoted()}" }
+    file.save(state.picker.order, replaces_changes) catch e {
+      state.notice = "Can't save: {why_not_saved(e)}"
+      state.offers_to_replace = e.reason is :changed
+    }
   } else {
     state.notice = "To save, start with --order FILE."
   }
