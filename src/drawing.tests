@@ -1,4 +1,4 @@
-import ./fixtures { at }
+import ./fixtures { at, printed_after }
 
 fn mistake_in(text: Str) -> (Int, Problem)? {
   _ = parse(text) catch mistake { return (mistake.line_number, mistake.problem) }
@@ -19,6 +19,14 @@ test "a flat drawing can leave out Z" {
 
 test "a file from Windows is read, and a name can have spaces or a #" {
   expect parse("\u{feff}seam\trib  #2 \r\n0\t0\r\n1\t2 corner\r\n")[0].name == "rib #2"
+}
+
+test "a CR by itself ends a comment, and counts as a line" {
+  text = "seam a\n0 0\n5 0\n# note\r9 0 corner\n".replace("\n", each("\n", "\r"))
+  expect printed_after(text, "a\r").lines()[..4]
+    == ["1. a: reversed, 9.000 mm long", "  9 0 0", "  5 0 0", "  0 0 0"]
+  expect mistake_in(text.replace("9 0 corner", "9 x")) == (5, :bad_point)
+  expect parse(text.replace("9 0 corner", "oneway"))[0].is_one_way
 }
 
 test "all the rest of a seam line is the name" {

@@ -79,6 +79,17 @@ test "an order is opened, and a seam is put into its middle" with scenarios {
   })
 }
 
+test "an order file can have any line endings, and is saved with LF" with scenarios {
+  with_part(() => {
+    write_file("job.order", "b\ra\r\nc\n")
+    app = open()
+    expect ordered(press(app, "")).starts_with("1. b as drawn 2. a reversed 3. c as drawn Total")
+
+    app.type_text(ctrl_d)
+    expect app.wait_for_exit(1s) == 0 and read_file("job.order") == "b\na\nc\n"
+  })
+}
+
 test "an order is changed at its start without --order" with scenarios {
   with_part(() => {
     app = open("")
