@@ -1,4 +1,5 @@
-import ./fixtures { at, printed_after }
+import random
+import ./fixtures { at, printed_after, with_any_endings }
 
 fn mistake_in(text: Str) -> (Int, Problem)? {
   _ = parse(text) catch mistake { return (mistake.line_number, mistake.problem) }
@@ -153,4 +154,19 @@ test "a mistake is reported at its own line, wherever that is" {
   index = each(2..=lines.size)
   lines.insert(index, line)
   expect mistake_in(lines.join("\n")) == (index + 1, problem)
+}
+
+test "a drawing means the same whichever ending each line has" (seed: u64) {
+  var rng = random.new(seed), lines: List<Str> = [each("", "\u{feff}", "\u{feff}# A part")]
+  others = ["", "", " ", "# note", "#", "oneway", "5 5", "7 1 corner "]
+  for heading in ["seam a", "seam rib 1 ", "seam #3"] {
+    lines.extend([heading, "0 0", "9 0"])
+    for _ in 0..rng.below(5) { lines.push(others[rng.below(others.size)]) }
+  }
+
+  expect parse(with_any_endings(lines, edit rng)) == parse(lines.join("\n"))
+
+  index = rng.between(1, lines.size)
+  lines.insert(index, "9 x")
+  expect mistake_in(with_any_endings(lines, edit rng)) == (index + 1, :bad_point)
 }

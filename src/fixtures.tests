@@ -1,4 +1,5 @@
 // Helpers that the tests share.
+import random
 import extra/term_ui as ui
 import ./drawing
 import ./geometry { Point, Vector }
@@ -32,4 +33,18 @@ const bracket_text: Str = embed "../examples/bracket.seams"
 
 pub fn bracket() -> List<Seam> {
   drawing.parse(bracket_text) catch mistake { panic("the example has a mistake: {mistake}") }
+}
+
+// Gives each line any of the three endings, though the last may have none.
+pub fn with_any_endings(lines: [Str], edit rng: random.Rng) -> Text {
+  var text = ""
+  for index, line in lines {
+    text.add(line)
+    if index == lines.size - 1 and rng.chance(0.25) { break }
+
+    // An LF straight after a CR would be part of that ending.
+    text.add(["\r", "\r\n", "\n"][rng.below(if text.ends_with("\r") { 2 } else { 3 })])
+  }
+
+  text
 }

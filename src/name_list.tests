@@ -1,6 +1,6 @@
 import random
 import ./corners { Corners }
-import ./fixtures { seams_of }
+import ./fixtures { seams_of, with_any_endings }
 
 fn seams_named(names: [Str]) -> List<Seam> {
   seams_of(names.map(name => "seam {name}, 0 0, 9 0").join(","))
@@ -55,4 +55,16 @@ test "an order reads back as it was written, however odd its names" (seed: u64) 
   var order = Order(Corners([]))
   for row, position in positions { _ = order.insert(row, Frozen.of(seams[position])) }
   expect parse(text(order), seams) == positions
+}
+
+test "an order file means the same whichever ending each line has" (seed: u64) {
+  var rng = random.new(seed), lines: List<Str> = ["a", "RIB 1 ", "Côté", "#3", "", "", " "]
+  rng.shuffle(edit lines)
+  mark = each("", "\u{feff}")
+  expect parse(mark + with_any_endings(lines, edit rng), part()) == parse(lines.join("\n"), part())
+
+  index = rng.between(0, lines.size)
+  lines.insert(index, "x")
+  expect messages(mark + with_any_endings(lines, edit rng))
+    == ["line {index + 1}: the drawing has no seam named x"]
 }
