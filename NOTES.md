@@ -28,10 +28,10 @@ None.
 18. A one-way seam is never printed backwards without a warning.
 19. A save never replaces contents other than those last opened or saved, unless it's a Ctrl-S
     straight after one that was refused for that. README.md gives the limit.
+20. A drawing means the same whichever of LF, CR LF and CR each of its lines ends with.
 
 ## Other rules
 - A drawing is UTF-8 text with at least one seam, and a seam has at least two different points.
-- A line ends with LF or CR LF. A CR by itself counts as a space, so it doesn't end a comment.
 - The spaces around `oneway` are those that can go around a point's numbers, such as tabs. A
   no-break space there is a mistake, and so is a comment after it.
 - Names have to differ by more than case or spacing, and can't have control characters. Any run of

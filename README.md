@@ -34,7 +34,7 @@ zeros, and never `-0`. Lengths, gaps and corners are worked out from the points 
 
 `seam NAME` begins a seam, and its points follow, one on each line, as `X Y Z` in millimeters, with
 `corner` after any that's a corner. A flat drawing can leave out every Z. A drawing with a mistake
-is refused, with the number of the line.
+is refused, with the number of the line. A line ends with LF, CR LF or a CR by itself.
 
 A seam that has to be welded in one direction has a line with just the word `oneway`:
 
@@ -85,9 +85,9 @@ web-back. Press Backspace to remove web-back, type `boss`, and press Enter and C
 seams keep their sequence, and their numbers, directions and travel are worked out again.
 
 The file has only names, so directions, tabs and travel always come from today's drawing, and any
-new seams are on offer. You can edit it by hand, as UTF-8 with LF or CR LF. Each name is in full,
-apart from case and spacing. Blank lines are skipped, and there are no comments. If a name is
-unknown or repeated, the screen doesn't open, and every bad line is listed:
+new seams are on offer. You can edit it by hand, as UTF-8 with the same line endings as a drawing.
+Each name is in full, apart from case and spacing. Blank lines are skipped, and there are no
+comments. If a name is unknown or repeated, the screen doesn't open, and every bad line is listed:
 
     seam-order: bracket.order: line 2: the drawing has no seam named rib 7
 
@@ -189,11 +189,13 @@ as given.
 ## What's only tested
 - **That Ctrl-C and signals neither save nor print the order.**
 - **Which drawings are accepted,** and the line number of a mistake.
+- **Where a line ends.** The rules above rely on this for a file with any CR in it. Drawings and order
+  files with a random ending on each line are checked to mean the same as with LF.
 - **That names count as the same apart from case and spacing,** in a drawing, in an order file and
   when they're typed. The rules above rely on this for any name that isn't written exactly as drawn.
   It fails for the Turkish pairs İ and i, and I and ı: see REVIEWS.md.
 - **An order file's bad lines,** with their numbers and messages, which lines count as blank, and
-  how a file that was edited by hand is split into lines, with its CR LFs and byte order mark.
+  when a byte order mark is skipped.
 - **That a save is all or nothing.** It's tried with simulated kills, power cuts and failing disks,
   and with two programs saving at once.
 - **That a changed file is left alone from start to finish,** and that an unchanged or deleted one is
@@ -224,6 +226,7 @@ the latter.
 |-|-|
 | geometry.stet | Points, gaps and lengths |
 | seam.stet, drawing.stet | A seam as it's drawn, and reading the file |
+| line_endings.stet | The three ways that a line can end |
 | corners.stet | The part's corners, and how near to one is too near |
 | sketch.stet | What a drawing's lines mean, for the proof about reading it |
 | weld.stet, order.stet | A seam's direction, and the order with its travel |

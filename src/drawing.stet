@@ -1,5 +1,6 @@
 // Reads a drawing's text. README.md describes the format.
 import ./geometry { Point, Vector, is_same_place }
+import ./line_endings { with_line_feeds }
 import ./seam { Seam, fits_a_line, name_key }
 import ./sketch { Sketch, sketch_of, sketches_in, place_in, with_point }
 
@@ -63,14 +64,18 @@ spec fn Draft.sketch(self) -> Sketch { sketch_of(@name, @points, @corners, @is_o
 pub fn parse(text: Str) -> List<Seam> {
   // The seams are those of the text, in its order, each with just its own lines' points and marks.
   // One is one-way exactly when a line of its own says so.
-  claim if succeeds { identical(sketches_of(result), sketches_in(text.lines())) }
+  claim if succeeds {
+    identical(sketches_of(result), sketches_in(with_line_feeds(text).lines()))
+  }
+
   claim if succeeds { result.size > 0 and have_different_names(result) }
   claim if succeeds {
     every seam in result { fits_a_line(seam.name) }
   }
 
   var reader = Reader {}
-  lines = text.lines()
+  plain_text = with_line_feeds(text)
+  lines = plain_text.lines()
   for index, line in lines {
     invariant identical(reader.sketches(), sketches_in(lines[..index]))
     invariant reader.draft is not none or reader.seams.is_empty()
@@ -103,19 +108,22 @@ fn Reader.begin_seam(edit self, name: Str, line_number: Int) {
   key = name_key(name)
   if key.is_empty() { fail Problem.no_name }
   if name.chars.any(char => char.is_unsafe_to_print()) { fail Problem.unprintable_name }
-  proof line_feed_is_a_char(name)
+  proof ascii_is_a_char(name, '\n')
+  proof ascii_is_a_char(name, '\r')
   if not @name_keys.add(key) { fail Problem.repeated_name }
   @draft = Draft { line_number, name }
 }
 
-proof fn line_feed_is_a_char(name: Str) {
-  claim if name.has('\n') { name.chars.any(char => char == '\n') }
+proof fn ascii_is_a_char(name: Str, byte: u8) {
+  require byte < 128
 
-  if name.find('\n') is some(at) {
+  claim if name.bytes.has(byte) { name.chars.any(char => Int(char) == byte) }
+
+  if name.bytes.find(byte) is some(at) {
     utf8_chars_join(name.bytes[..at], name.bytes[at..])
     prove identical(name.bytes[..at] + name.bytes[at..], name.bytes)
-    prove utf8_chars(name.bytes[at..])[0] == 10
-    prove utf8_chars(name)[utf8_chars(name.bytes[..at]).size] == 10
+    prove utf8_chars(name.bytes[at..])[0] == byte
+    prove utf8_chars(name)[utf8_chars(name.bytes[..at]).size] == byte
   }
 }
 

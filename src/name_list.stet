@@ -1,6 +1,7 @@
 // An order as it's saved, which is one seam's name on each line.
 import unicode
 import ./drawing { have_different_names }
+import ./line_endings { with_line_feeds }
 import ./weld { Weld }
 import ./order { Order }
 import ./seam { Seam, fits_a_line, name_key }
@@ -39,10 +40,13 @@ pub spec fn are_different_positions(positions: [Size], count: Int) -> Bool {
 // Returns the positions in `seams` of those that are named.
 pub fn parse(names: Str, seams: [Seam]) -> List<Size> {
   claim if succeeds { are_different_positions(result, seams.size) }
-  claim if succeeds { are_named(result, seams, keys_in(lines_of(names, seams))) }
-  claim succeeds == are_all_good(lines_of(names, seams), seams)
+  claim if succeeds {
+    are_named(result, seams, keys_in(lines_of(with_line_feeds(names), seams)))
+  }
 
-  find_seams(lines_of(names, seams), seams)
+  claim succeeds == are_all_good(lines_of(with_line_feeds(names), seams), seams)
+
+  find_seams(lines_of(with_line_feeds(names), seams), seams)
 }
 
 fn lines_of(names: Str, seams: [Seam]) -> List<Str> {
@@ -158,8 +162,9 @@ proof fn no_line_is_skipped(lines: [Str]) {
 }
 
 proof fn splits_into_names(welds: [Weld]) {
-  require every weld in welds { not weld.seam.name.has('\n') }
+  require every weld in welds { fits_a_line(weld.seam.name) }
 
+  claim not name_lines(welds).has('\r')
   claim name_lines(welds).parts('\n').size == welds.size + 1
   claim name_lines(welds).parts('\n')[welds.size].size == 0
   claim every i, weld in welds { name_lines(welds).parts('\n')[i] == weld.seam.name.bytes }

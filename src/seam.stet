@@ -30,7 +30,9 @@ pub fn Seam.first(self) -> Point { @points[0] }
 pub fn Seam.last(self) -> Point { @points[@points.size - 1] }
 
 // Such a name can be saved as a line, which won't be taken for a blank one.
-pub spec fn fits_a_line(name: Str) -> Bool { not name.has('\n') and not name_key(name).is_empty() }
+pub spec fn fits_a_line(name: Str) -> Bool {
+  not name.has('\n') and not name.has('\r') and not name_key(name).is_empty()
+}
 
 // Names count as the same if they differ only in case, or in the kind or number of spaces in a gap.
 pub fn name_key(name: Str) -> Text {
