@@ -97,6 +97,13 @@ test "a mistake in the drawing is reported with its line" {
   expect main() == 1 and Log.lines == ["seam-order: line 4: an earlier seam has this name"]
 }
 
+test "a drawing with a Turkish name in both its cases is refused" {
+  run_as_written()
+  Fs.files["part.seams"] = copy "seam dikiş 1\n0 0\n1 1\nseam DİKİŞ 1\n2 2\n3 3\n".bytes
+  Stdin.after(1s, "\x03")
+  expect main() == 1 and Log.lines == ["seam-order: line 4: an earlier seam has this name"]
+}
+
 test "a misplaced or misspelled `oneway` is reported with its line" {
   not_a_line = "expected `seam NAME`, `oneway`, or a point as `X Y [Z] [corner]`"
   (text, message) = each(

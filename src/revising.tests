@@ -90,6 +90,17 @@ test "an order file can have any line endings, and is saved with LF" with scenar
   })
 }
 
+test "a Turkish name is opened in either case, and is saved as drawn" with scenarios {
+  with_part(() => {
+    write_file("part.seams", "seam DİKİŞ 1\n0 0\n9 0\nseam DİKİŞ 10\n0 5\n9 5\n")
+    write_file("job.order", "dikiş 1\n")
+    app = open()
+    app.type_text(ctrl_d)
+    expect app.wait_for_exit(1s) == 0 and read_file("job.order") == "DİKİŞ 1\n"
+    expect printed(app) == "1. DİKİŞ 1: as drawn Total travel 0.000 mm"
+  })
+}
+
 test "an order is changed at its start without --order" with scenarios {
   with_part(() => {
     app = open("")

@@ -146,6 +146,14 @@ test "a name that's typed again appends nothing, and can be typed on" {
   expect screen.press("base").text().contains("base is already number 1")
 }
 
+test "a used Turkish name that's typed in its other case inserts nothing" {
+  (word, typed) = each(("DİKİŞ", "dikiş 1"), ("IŞIK", "ışık 1"))
+  var screen = screen_with(["{word} 1", "{word} 10"])
+  shown = screen.press("{typed}\r{typed}\r").text()
+  expect screen.ordered() == ["{word} 1"]
+  expect shown.contains("{word} 1 is already") and shown.contains("1 in the order.")
+}
+
 test "a name can be typed again once it's removed, and part of one matches as usual" {
   var screen = screen_with_ribs()
   _ = screen.press("rib 1\r{backspace}rib 1\r")
