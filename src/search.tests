@@ -286,3 +286,48 @@ test "the start of a word is found and lit in any script, however it's encoded" 
   (before, after) = (offsets[..offsets.size / 2], offsets[offsets.size / 2..])
   expect before[0] == 0 and after == before.map(offset => offset + first.size + gap.size)
 }
+
+test "any letter makes the same name in each of its spellings" {
+  var missed = List<Text>()
+  for letter in variable_letters() {
+    index = Index(["1{letter}2"])
+    for other in spellings_of(letter) {
+      if index.find("1{other}2") is none { missed.push("{letter} by {other}") }
+    }
+  }
+
+  expect missed == []
+}
+
+// Each list has the ways to write one letter. The last two have a dot above that does count.
+fn dotted_letters() -> List<List<Text>> {
+  var letters = ["", "\u{301}", "\u{323}", "\u{328}"].map(accent => {
+    ["I", "ı", "İ", "i", "i\u{307}"].flat_map(letter => {
+      [unicode.nfc(letter + accent), unicode.nfd(letter + accent)]
+    })
+  })
+
+  letters.extend([["z", "Z"], ["ż", "Ż", "z\u{307}"], ["ş\u{307}", "Ş\u{307}"]])
+  letters
+}
+
+type DottedLetter = Int where 0 <= it < 7
+type DottedName = List<DottedLetter> where 1 <= it.size <= 3
+
+test "I, ı, İ and i are one letter, and other accents still tell names apart" (
+  drawn: DottedName,
+  wanted: DottedName,
+  seed: u64,
+) {
+  var rng = random.new(seed)
+  letters = dotted_letters()
+  written = [drawn, drawn, wanted, wanted].map(name => {
+    name.map(letter => letters[letter][rng.below(letters[letter].size)]).join("")
+  })
+
+  index = Index([written[0]])
+  expect index.find(written[1]) == 0
+  expect (index.find(written[2]) == 0) == (drawn == wanted)
+  expect index.rank(written[2]) == Index([written[1]]).rank(written[3])
+  expect matched_offsets(written[0], written[2]) == matched_offsets(written[0], written[3])
+}
