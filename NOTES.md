@@ -15,7 +15,7 @@ None.
 7. A seam has just the points and corner marks of its lines in the drawing.
 8. A seam that's in the order is never on offer, and Enter inserts the one that's highlighted.
 9. The printed order calls a seam reversed exactly when it lists its points backwards.
-10. Typing a seam's full name and then just Enter never inserts a different seam.
+10. Typing a seam's full name, in any case, and then just Enter never inserts a different seam.
 11. Every printed point is within 0.000001 mm of the drawn one on each axis.
 12. However an order was built, changed, saved or reopened, it prints exactly as if its seams had
     been picked in that sequence from an empty order.
@@ -37,6 +37,7 @@ None.
 - Names have to differ by more than case or spacing, and can't have control characters. Any run of
   spaces counts as one, even of no-break spaces, but `rib 1` and `rib1` are different names.
   So are two that differ by an invisible character, such as a zero-width space.
+- I, ı, İ and i are one letter under other accents too, and however they're encoded.
 - A coordinate is between -1,000,000 and 1,000,000 mm, so that no distance overflows.
 - Two points are the same place if the distance between them rounds to 0.000 mm.
 - Backspace has no undo, and if it's held, it runs on from the letters into the order.

@@ -56,6 +56,10 @@ runs as drawn and needs a run-off tab.
 All the rest of a `seam` line is the name, so `weld #3` and `top corner` are names, and that line
 can't have a comment or a point on it.
 
+Two names have to differ by more than case and spacing. I, ı, İ and i count as one letter wherever
+names are compared or matched, so two names can't differ only in those letters. A name is always
+shown, printed and saved as it's drawn.
+
 A corner belongs to the part, whichever seam marks it. A seam's end counts as a corner when it's
 less than 1.000 mm from any mark in the drawing, with the distance rounded to 0.001 mm. The mark can
 be at a seam's end or in its middle, and that seam needn't be in the order. Corners aren't guessed
@@ -193,7 +197,7 @@ as given.
   files with a random ending on each line are checked to mean the same as with LF.
 - **That names count as the same apart from case and spacing,** in a drawing, in an order file and
   when they're typed. The rules above rely on this for any name that isn't written exactly as drawn.
-  It fails for the Turkish pairs İ and i, and I and ı: see REVIEWS.md.
+  Every letter is tried in each of its cases, and I, ı, İ and i in random names.
 - **An order file's bad lines,** with their numbers and messages, which lines count as blank, and
   when a byte order mark is skipped.
 - **That a save is all or nothing.** It's tried with simulated kills, power cuts and failing disks,
