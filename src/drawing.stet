@@ -121,7 +121,6 @@ proof fn ascii_is_a_char(name: Str, byte: u8) {
 
   if name.bytes.find(byte) is some(at) {
     utf8_chars_join(name.bytes[..at], name.bytes[at..])
-    prove identical(name.bytes[..at] + name.bytes[at..], name.bytes)
     prove utf8_chars(name.bytes[at..])[0] == byte
     prove utf8_chars(name)[utf8_chars(name.bytes[..at]).size] == byte
   }
