@@ -34,9 +34,9 @@ None.
 - A drawing is UTF-8 text with at least one seam, and a seam has at least two different points.
 - The spaces around `oneway` are those that can go around a point's numbers, such as tabs. A
   no-break space there is a mistake, and so is a comment after it.
-- Names have to differ by more than case or spacing, and can't have control characters. Any run of
-  spaces counts as one, even of no-break spaces, but `rib 1` and `rib1` are different names.
-  So are two that differ by an invisible character, such as a zero-width space.
+- Names can't have control characters. Any run of spaces in one counts as one space, even of
+  no-break spaces, but `rib 1` and `rib1` are different names. So are two that differ by an
+  invisible character, such as a zero-width space.
 - I, ı, İ and i are one letter under other accents too, and however they're encoded.
 - A coordinate is between -1,000,000 and 1,000,000 mm, so that no distance overflows.
 - Two points are the same place if the distance between them rounds to 0.000 mm.
@@ -58,6 +58,8 @@ None.
 - The order file has changed if any of its bytes has, even if it names the same seams, or the ones
   being saved. A save that failed after it had replaced the file counts as such a change.
 - The second Ctrl-S replaces the file even if it has changed again since the first.
+- A save waits while another run is saving the same file. It doesn't rewrite an unchanged file that
+  already has just the bytes being saved, so that keeps its modification time.
 - The warnings about reversed one-way seams come before the order is printed, even if that fails.
 - An order that leaves seams out is still printed, with a warning on standard error, and exit code 0.
 - The exit code is 1 if the drawing, the order file, the terminal or the output can't be used, 2

@@ -121,9 +121,9 @@ matches are ranked like this:
 1. The name that's typed in full, and then any that differ from it only in accents.
 2. Names in which each typed word begins the word in the same place, apart from case and accents.
    Here a space, hyphen or underscore ends a word. So `rib 1 r` puts `rib 1 right` ahead of
-   `rib 1 left`, and lights its `rib`, `1` and `r`. Of two such names, going from the left, the first
-   to have a typed word whole where the other doesn't comes ahead. So `rib 1` puts `rib 1 bottom`
-   ahead of `rib 10 top`.
+   `rib 1 left`, and lights its `rib`, `1` and `r`. Of two such names, going from the left, the
+   first to have a typed word whole where the other doesn't comes ahead. So `rib 1` puts
+   `rib 1 bottom` ahead of `rib 10 top`.
 3. The rest.
 
 Beyond this rule the ranking is a guess, so read the `Next:` line before you press Enter.
@@ -153,9 +153,9 @@ Beyond this rule the ranking is a guess, so read the `Next:` line before you pre
 - An order is saved as its names as drawn, each followed by LF. With the same drawing, that text
   reopens as the same seams in the same sequence.
 - No file is written except by a save, which uses the library's all-or-nothing writes.
-- A save asks the library to replace the file only if it's missing or has the contents last opened
-  or saved. The exceptions are a device such as /dev/null, and a Ctrl-S straight after one that was
-  refused because the file had changed.
+- Unless it's told to replace a change, or takes the file for a device such as /dev/null, a save
+  only replaces the contents that it remembers, or a missing file. It then remembers what it wrote.
+  Ctrl-D never tells it to replace a change, and Ctrl-S does only while the screen offers that.
 - Ctrl-S saves if there's an order file, and no other key saves while the screen is open.
 - An order counts as unsaved exactly when its sequence of names differs from the one last opened or
   saved. A save that fails doesn't count.
@@ -184,8 +184,9 @@ Beyond this rule the ranking is a guess, so read the `Next:` line before you pre
   run-off tab exactly when the first and last of them are both corners.
 - It says `against its one-way direction` exactly when a one-way seam's points are backwards.
 - Ctrl-D is the only key that asks to finish. If the program finishes with exit code 0, all of the
-  order was printed, and it was saved if there's a file. There was a line on standard error for each
-  one-way seam that's reversed, and one if the order leaves seams out. Their words are only tested.
+  order was printed, and it was saved if there's a file. The print came with as many warnings as
+  there are reversed one-way seams, and one more if the order leaves seams out. What they say, and
+  which seams they name, is only tested.
 
 These are about what the program does when it doesn't crash or hang, and they take Stet's libraries
 as given.
@@ -193,8 +194,8 @@ as given.
 ## What's only tested
 - **That Ctrl-C and signals neither save nor print the order.**
 - **Which drawings are accepted,** and the line number of a mistake.
-- **Where a line ends.** The rules above rely on this for a file with any CR in it. Drawings and order
-  files with a random ending on each line are checked to mean the same as with LF.
+- **Where a line ends.** The rules above rely on this for a file with any CR in it. Drawings and
+  order files with a random ending on each line are checked to mean the same as with LF.
 - **That names count as the same apart from case and spacing,** in a drawing, in an order file and
   when they're typed. The rules above rely on this for any name that isn't written exactly as drawn.
   Every letter is tried in each of its cases, and I, ı, İ and i in random names.
@@ -202,8 +203,10 @@ as given.
   when a byte order mark is skipped.
 - **That a save is all or nothing.** It's tried with simulated kills, power cuts and failing disks,
   and with two programs saving at once.
-- **That a changed file is left alone from start to finish,** and that an unchanged or deleted one is
-  saved. Random sessions, in which someone else changes the file, are compared with a plain model.
+- **When a save is refused as changed:** that the contents remembered at first are those that were
+  opened, what counts as a device, that an unchanged or deleted file is saved, and that the offer to
+  replace the file lasts for just the next key. Random sessions, in which someone else changes the
+  file, are compared with a plain model.
 - **Which names match, their ranking and their lit letters,** beyond a full name coming first. These
   are compared with a plain model on random names, which takes ties and the rest from the matching
   library's scores. Every letter is tried in each of its cases, and so is every kind of space.

@@ -25,7 +25,7 @@ pub fn OrderFile.new(take path: Path, take contents: List<u8>?, order: Order) ->
 
 // Fails with `changed` if someone else has changed the file, unless it `replaces_changes`.
 pub fn OrderFile.save(edit self, order: Order, replaces_changes: Bool = false) {
-  // Both of these calls replace all of a file or none of it.
+  // Each of these two writes replaces all of a file or none of it.
   claim never uses files except [io.stat, io.save, Snapshot.replace_if_unchanged]
   claim before io.save(path, text, durable) {
     path == old @path
