@@ -3,6 +3,7 @@
 import sockets { FakeSignals }
 import system { FakeDisk, FakeEnv, FakeLog, FakeStdin, FakeStdout }
 import unix { FakeTerminal }
+import ./keys { ctrl_c, ctrl_d }
 
 const part = "seam web\n0 0\n100 0 corner\nseam lug\n30 40 corner\n30 90 corner\n"
 
@@ -23,7 +24,7 @@ with Env = FakeEnv { vars: Map(), arguments: ["part.seams"] },
 test "seams are picked until Ctrl-D, and the terminal is put back" {
   run_as_written()
   Stdin.after(1s, "w\rl\r")
-  Stdin.after(2s, "\x04")
+  Stdin.after(2s, ctrl_d)
   expect main() == 0 and Terminal.mode is :normal
   expect Stdout.out.contains("100.000 mm long") and Stdout.out.contains("Total travel 50.000 mm")
   expect Stdout.out.ends_with("  30 40 0\n  30 90 0\nTotal travel 50.000 mm\n")
@@ -32,14 +33,14 @@ test "seams are picked until Ctrl-D, and the terminal is put back" {
 
 test "an unfinished order is printed with a warning" {
   run_as_written()
-  Stdin.after(1s, "w\r\x04")
+  Stdin.after(1s, "w\r{ctrl_d}")
   expect main() == 0 and Log.lines == ["seam-order: the order leaves out 1 of 2 seams"]
   expect Stdout.out.contains("1. web: reversed")
 }
 
 test "Ctrl-C isn't a success, and prints no order" {
   run_as_written()
-  Stdin.after(1s, "w\r\x03")
+  Stdin.after(1s, "w\r{ctrl_c}")
   expect main() == 130 and not Stdout.out.contains("1. web:")
 }
 
@@ -100,7 +101,7 @@ test "a mistake in the drawing is reported with its line" {
 test "a drawing with a Turkish name in both its cases is refused" {
   run_as_written()
   Fs.files["part.seams"] = copy "seam dikiş 1\n0 0\n1 1\nseam DİKİŞ 1\n2 2\n3 3\n".bytes
-  Stdin.after(1s, "\x03")
+  Stdin.after(1s, ctrl_c)
   expect main() == 1 and Log.lines == ["seam-order: line 4: an earlier seam has this name"]
 }
 

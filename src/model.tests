@@ -4,6 +4,7 @@ import random
 import extra/term_ui as ui
 import extra/tui
 import ./drawing
+import ./keys
 import ./name_list
 import ./picker { Picker }
 import ./report
@@ -37,10 +38,10 @@ const names: [Str; 6] = ["rib", "rib 1", "rib 10", "web", "Wébé 1-B", "1 rib"]
 type Which = Int where 0 <= it < 6
 
 table Move | key: Str {
-  left     | "\x1b[D"
-  right    | "\x1b[C"
-  home     | "\x1b[H"
-  end      | "\x1b[F"
+  left     | keys.left
+  right    | keys.right
+  home     | keys.home
+  end      | keys.end
 }
 
 type Step = pick(Which) | remove | move(Move)
@@ -204,13 +205,13 @@ test "a session gives the order that the model does" (
   for step in steps {
     match step {
       :pick(which) if model.order.any(laid => laid.which == which) =>
-        session.send_keys("{names[which]}\r" + "\x7f".repeat(names[which].char_count()))
+        session.send_keys("{names[which]}\r" + keys.backspace.repeat(names[which].char_count()))
       :pick(which) => {
         session.send_keys("{names[which]}\r")
         model.insert(which)
       }
       :remove => {
-        session.send_keys("\x7f")
+        session.send_keys(keys.backspace)
         model.remove()
       }
       :move(move) => {
@@ -293,23 +294,23 @@ fn Model.move(edit self, move: Move) {
 
 fn Model.retype(edit self, take typed: Text) { (@typed, @row) = (typed, 0) }
 
-fn Model.press(edit self, keys: Str, offered: [Text]) {
-  if Move.all.first_where(move => move.key == keys) is some(move) { return @move(move) }
+fn Model.press(edit self, pressed: Str, offered: [Text]) {
+  if Move.all.first_where(move => move.key == pressed) is some(move) { return @move(move) }
 
-  match keys {
+  match pressed {
     "\r" => if @next_weld(offered) is some(laid) {
       @insert(laid.which)
       @retype("")
     }
-    "\x7f" => {
+    keys.backspace => {
       var typed = copy @typed
       if typed.pop() is none { @remove() }
       @retype(typed)
     }
-    "\x1b" => @retype("")
-    "\x1b[A" => @row = max(@row - 1, 0)
-    "\x1b[B" => if @row + 1 < offered.size { @row += 1 }
-    else => @retype(@typed + keys)
+    keys.escape => @retype("")
+    keys.up => @row = max(@row - 1, 0)
+    keys.down => if @row + 1 < offered.size { @row += 1 }
+    else => @retype(@typed + pressed)
   }
 }
 
@@ -402,10 +403,10 @@ fn random_seam(edit rng: random.Rng, grid: Grid) -> Drawn {
 fn random_keys(edit rng: random.Rng) -> Str {
   match rng.below(13) {
     0..=2 => "\r"
-    3..=4 => "\x7f"
-    5 => "\x1b"
-    6 => "\x1b[A"
-    7..=8 => "\x1b[B"
+    3..=4 => keys.backspace
+    5 => keys.escape
+    6 => keys.up
+    7..=8 => keys.down
     9 => names[rng.below(names.size)]
     10 => ["RIB", " Rib  1 ", "rib1", "wéb", "WÉBÉ 1-b", "webe 1-b"][rng.below(6)]
     else => ["r", "B", "1", "0", "é", " ", "ri", "wb"][rng.below(8)]
@@ -431,8 +432,8 @@ test "after each key, the screen shows what the model does" (seed: u64, grid: Gr
 
     // The model has no cursor in the letters, so it only moves when there are none.
     moves = model.typed.is_empty() and rng.chance(0.3)
-    keys = if moves { Move.all[rng.below(4)].key } else { random_keys(edit rng) }
-    session.send_keys(keys)
-    model.press(keys, sight.offered)
+    pressed = if moves { Move.all[rng.below(4)].key } else { random_keys(edit rng) }
+    session.send_keys(pressed)
+    model.press(pressed, sight.offered)
   }
 }

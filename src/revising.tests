@@ -2,20 +2,13 @@
 import random
 import extra/tui
 import server/scenarios { HostProcess, read_file, read_file_bytes, start_command, write_file }
+import ./keys {
+  backspace, ctrl_c, ctrl_d, ctrl_s, down, end, escape, f5, home, left, page_up, right, tab, up,
+}
 import ./main
 
 const part = "seam a\n0 0\n100 0\nseam b\n0 10\n100 10\nseam c\n0 20\n100 20\n"
   + "seam rib 1\n0 30\n100 30 corner\n"
-
-const backspace = "\x7f"
-const ctrl_c = "\x03"
-const ctrl_d = "\x04"
-const ctrl_s = "\x13"
-const escape = "\x1b"
-const left = "\x1b[D"
-const right = "\x1b[C"
-const home = "\x1b[H"
-const end = "\x1b[F"
 
 fn with_part(scene: fn()) {
   scenarios.run(main.main, autostart: false, files: [("part.seams", part)], scene)
@@ -116,7 +109,7 @@ test "an order is changed at its start without --order" with scenarios {
 
     screen = press(app, ctrl_s)
     expect screen.contains("To save, start with --order FILE.") and not screen.contains("unsaved")
-    expect not press(app, each("b", left, "\x1b[A", "\x1b[15~")).contains("To save")
+    expect not press(app, each("b", left, up, f5)).contains("To save")
 
     app.type_text(ctrl_d)
     expect app.wait_for_exit(1s) == 0 and scenarios.count_files_containing("b\nc\n") == 0
@@ -504,7 +497,7 @@ test "a save never replaces someone else's change unless it's told to" (seed: u6
           (has_a, was_just_refused) = (not has_a, false)
         }
         else => {
-          other_keys = [right, escape, "\x1b[B", "\x1b[5~", "\x1b[15~", "\t"]
+          other_keys = [right, escape, down, page_up, f5, tab]
           expect not press(app, other_keys[rng.below(other_keys.size)]).contains("Another Ctrl-S")
           was_just_refused = false
         }

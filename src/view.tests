@@ -1,15 +1,8 @@
 import random
 import ./fixtures { bracket, seams_of }
-
-const backspace = "\x7f"
-const down = "\x1b[B"
-const left = "\x1b[D"
-const right = "\x1b[C"
-const home = "\x1b[H"
-const end = "\x1b[F"
-const escape = "\x1b"
-const page_up = "\x1b[5~"
-const page_down = "\x1b[6~"
+import ./keys {
+  backspace, ctrl_h, ctrl_u, down, end, escape, home, left, page_down, page_up, right, tab, up,
+}
 
 // Runs the view on the example drawing, with no terminal.
 type Screen { state: State, session: ui.Session }
@@ -164,7 +157,7 @@ test "a name can be typed again once it's removed, and part of one matches as us
 }
 
 test "Backspace removes the last seam, unless there's a letter to delete" {
-  key = each(backspace, "\x08")
+  key = each(backspace, ctrl_h)
   expect order_after("lug\rboss\r{key}") == ["lug"]
   expect order_after("lug\rbx{key}oss\r") == ["lug", "boss"]
   expect order_after("lug\rb{key}") == ["lug"]
@@ -226,10 +219,10 @@ test "whatever is pressed, each seam is either in the order or on offer" (choice
     "\r",
     backspace,
     down,
-    "\x1b[A",
+    up,
     page_up,
-    "\t",
-    "\x15",
+    tab,
+    ctrl_u,
     "g",
     "e",
     " ",
