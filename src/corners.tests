@@ -1,4 +1,4 @@
-import ./fixtures { printed_after }
+import ./screen { printed_after }
 
 test "a seam doesn't stop on its neighbor's corner, whether or not that's in the order" {
   part = "seam a, 0 0, 9 0, seam b, 9 0 corner, 9 9"

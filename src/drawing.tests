@@ -1,5 +1,6 @@
 import random
-import ./fixtures { at, printed_after, with_any_endings }
+import ./fixtures { at, with_any_endings }
+import ./screen { printed_after }
 
 fn mistake_in(text: Str) -> (Int, Problem)? {
   _ = parse(text) catch mistake { return (mistake.line_number, mistake.problem) }

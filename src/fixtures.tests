@@ -1,12 +1,8 @@
-// Helpers that the tests share.
+// Drawings and seams that the tests share.
 import random
-import extra/term_ui as ui
 import ./drawing
 import ./geometry { Point, Vector }
-import ./picker { Picker }
-import ./report
 import ./seam { Seam }
-import ./view
 
 pub fn at(x: F64, y: F64, z: F64 = 0.0) -> Point { Vector { x, y, z } }
 
@@ -21,12 +17,9 @@ pub fn seam_of(name: Str, points: Str) -> Frozen<Seam> {
   Frozen.of(seams_of("seam {name}, {points}")[0])
 }
 
-// The order that Ctrl-D would print after these keys.
-pub fn printed_after(lines: Str, keys: Str) -> Text {
-  var state = view.State { picker: Picker(seams_of(lines)) }, session = ui.Session.new((80, 24))
-  session.send_keys(keys)
-  _ = session.render((edit provider) => with ui.View = edit provider { view.show(edit state) })
-  report.text(state.picker.order)
+// For tests in which the points don't matter.
+pub fn seams_named(names: [Text]) -> List<Seam> {
+  seams_of(names.map(name => "seam {name}, 0 0, 9 0").join(","))
 }
 
 const bracket_text: Str = embed "../examples/bracket.seams"

@@ -8,8 +8,8 @@ import ./keys
 import ./name_list
 import ./picker { Picker }
 import ./report
+import ./screen { Screen }
 import ./spelling
-import ./view
 
 // A small grid makes ties, closed seams and shared ends common.
 type Cell = Int where -2 <= it <= 2
@@ -199,34 +199,33 @@ test "a session gives the order that the model does" (
   }
 
   seams = drawn.map(seam => Drawn { ..seam, marks: with_detour(seam.marks) })
-  var state = view.State { picker: Picker(drawing.parse(drawing_text(seams, is_flat))) }
-  var session = ui.Session.new((80, 24))
-  var model = Model { seams }
+  parsed = drawing.parse(drawing_text(seams, is_flat))
+  var model = Model { seams }, pressed = ""
   for step in steps {
     match step {
       :pick(which) if model.order.any(laid => laid.which == which) =>
-        session.send_keys("{names[which]}\r" + keys.backspace.repeat(names[which].char_count()))
+        pressed.add("{names[which]}\r" + keys.backspace.repeat(names[which].char_count()))
       :pick(which) => {
-        session.send_keys("{names[which]}\r")
+        pressed.add("{names[which]}\r")
         model.insert(which)
       }
       :remove => {
-        session.send_keys(keys.backspace)
+        pressed.add(keys.backspace)
         model.remove()
       }
       :move(move) => {
-        session.send_keys(move.key)
+        pressed.add(move.key)
         model.move(move)
       }
     }
   }
 
-  frame = session.render((edit provider) => with ui.View = edit provider { view.show(edit state) })
-  expect report.text(state.picker.order) == expected_report(model.order)
+  var screen = Screen(parsed)
+  frame = screen.press(pressed)
+  expect screen.printed() == expected_report(model.order)
   expect frame.text().contains(total_line(model.order))
 
-  parsed = drawing.parse(drawing_text(seams, is_flat))
-  opened = name_list.parse(name_list.text(state.picker.order), parsed)
+  opened = name_list.parse(name_list.text(screen.state.picker.order), parsed)
   expect report.text(Picker(parsed, opened).order) == expected_report(model.order)
 }
 
@@ -419,21 +418,16 @@ test "after each key, the screen shows what the model does" (seed: u64, grid: Gr
   var rng = random.new(seed), seams = List<Drawn>()
   for _ in names { seams.push(random_seam(edit rng, grid)) }
 
-  var state = view.State { picker: Picker(drawing.parse(drawing_text(seams, false))) }
-  var model = Model { seams }
-  var session = ui.Session.new((120, 40))
+  var screen = Screen(drawing.parse(drawing_text(seams, false)), (120, 40))
+  var model = Model { seams }, pressed: Str = ""
   for _ in 0..40 {
-    sight = look(session.render((edit provider) => with ui.View = edit provider {
-      view.show(edit state)
-    }))
-
+    sight = look(screen.press(pressed))
     model.check(sight)
-    expect report.text(state.picker.order) == expected_report(model.order)
+    expect screen.printed() == expected_report(model.order)
 
     // The model has no cursor in the letters, so it only moves when there are none.
     moves = model.typed.is_empty() and rng.chance(0.3)
     pressed = if moves { Move.all[rng.below(4)].key } else { random_keys(edit rng) }
-    session.send_keys(pressed)
     model.press(pressed, sight.offered)
   }
 }

@@ -1,10 +1,6 @@
 import random
 import ./corners { Corners }
-import ./fixtures { seams_of, with_any_endings }
-
-fn seams_named(names: [Str]) -> List<Seam> {
-  seams_of(names.map(name => "seam {name}, 0 0, 9 0").join(","))
-}
+import ./fixtures { seams_named, with_any_endings }
 
 fn part() -> List<Seam> { seams_named(["a", "rib 1", "Côté", "#3"]) }
 
@@ -47,7 +43,7 @@ test "an order reads back as it was written, however odd its names" (seed: u64) 
     }
   }
 
-  seams = seams_named(names.map(name => name[..]))
+  seams = seams_named(names)
   var positions = List.filled_by(seams.size, position => Size(position))
   rng.shuffle(edit positions)
   positions.truncate(rng.between(0, seams.size))

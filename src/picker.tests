@@ -1,5 +1,5 @@
 import random
-import ./fixtures { bracket, seams_of }
+import ./fixtures { bracket, seams_named }
 
 fn Picker.offered(self) -> List<Text> { @matches.map(position => @seams[position].name) }
 
@@ -52,7 +52,7 @@ test "a full name and Enter append that seam or nothing, among similar names" (s
     names.push_unique(List.filled_by(rng.between(1, 2), _ => words[rng.below(6)]).join(" "))
   }
 
-  var picker = Picker(seams_of(names.map(name => "seam {name}, 0 0, 9 0").join(",")))
+  var picker = Picker(seams_named(names))
   var expected = List<Text>()
   for _ in 0..20 {
     name = names[rng.below(names.size)]

@@ -1,4 +1,5 @@
-import ./fixtures { at, printed_after, seam_of }
+import ./fixtures { at, seam_of }
+import ./screen { printed_after }
 
 test "a reversed seam has all of its points backwards, and finer than on the screen" {
   web = seam_of("web", "0 0 0, 3 4 0, 3 4 1.00025 corner")

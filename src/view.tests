@@ -1,31 +1,18 @@
 import random
-import ./fixtures { bracket, seams_of }
+import ./fixtures { bracket, seams_named, seams_of }
 import ./keys {
   backspace, ctrl_h, ctrl_u, down, end, escape, home, left, page_down, page_up, right, tab, up,
 }
-
-// Runs the view on the example drawing, with no terminal.
-type Screen { state: State, session: ui.Session }
-
-fn Screen.new(size: (Int, Int) = (80, 24)) -> Screen {
-  Screen { state: State { picker: Picker(bracket()) }, session: ui.Session.new(size) }
-}
-
-fn Screen.press(edit self, keys: Str) -> tui.Frame {
-  @session.send_keys(keys)
-  @session.render((edit provider) => with ui.View = edit provider { show(edit @state) })
-}
-
-fn Screen.ordered(self) -> List<Text> { @state.picker.order.welds.map(weld => weld.seam.name) }
+import ./screen { Screen }
 
 fn order_after(keys: Str) -> List<Text> {
-  var screen = Screen()
+  var screen = Screen(bracket())
   _ = screen.press(keys)
   screen.ordered()
 }
 
 test "the screen shows the matches, the order, its travel and its tabs" {
-  var screen = Screen((80, 19))
+  var screen = Screen(bracket(), (80, 19))
   expect screen.press("wf\rwb\rlug\rg").text() == """
     ╭ Seams: 3 left ───────────╮╭ Order ───────────────────────────────────────────╮
     │ g                        ││ 1. web-front                                     │
@@ -50,7 +37,7 @@ test "the screen shows the matches, the order, its travel and its tabs" {
 }
 
 test "the letters that matched are lit" {
-  var screen = Screen()
+  var screen = Screen(bracket())
   runs = screen.press("gl").runs().flat_map(row => row)
   lit_runs = runs.filter(run => run.style.color == lit.color)
   expect lit_runs.map(run => run.text) == ["g", "l"]
@@ -69,18 +56,15 @@ test "Enter can't append a seam twice, or one that doesn't match" {
 }
 
 fn screen_with_ribs() -> Screen {
-  seams = seams_of("seam base, 0 0, 9 0, seam rib 1, 1 0, 1 9, seam rib 10, 2 0, 2 9")
-  Screen { state: State { picker: Picker(seams) }, session: ui.Session.new((80, 14)) }
+  Screen(seams_of("seam base, 0 0, 9 0, seam rib 1, 1 0, 1 9, seam rib 10, 2 0, 2 9"), (80, 14))
 }
 
 // The seams are drawn in this order, and in another run backwards.
-fn screen_with(names: [Str]) -> Screen {
-  drawn = if each(false, true) { names.reversed() } else { copy names }
-  seams = seams_of(drawn.map(name => "seam {name}, 0 0, 9 0").join(","))
-  Screen { state: State { picker: Picker(seams) }, session: ui.Session.new((80, 24)) }
+fn screen_with(names: [Text]) -> Screen {
+  Screen(seams_named(if each(false, true) { names.reversed() } else { copy names }))
 }
 
-fn picked(names: [Str], typed: Str) -> List<Text> {
+fn picked(names: [Text], typed: Str) -> List<Text> {
   var screen = screen_with(names)
   _ = screen.press("{typed}\r")
   screen.ordered()
@@ -165,13 +149,13 @@ test "Backspace removes the last seam, unless there's a letter to delete" {
 }
 
 test "Esc clears the letters" {
-  var screen = Screen()
+  var screen = Screen(bracket())
   expect screen.press("zz").text().contains("No seam that's left")
   expect screen.press(escape).text().contains("web-front") and screen.state.picker.typed == ""
 }
 
 test "the preview follows the highlighted match" {
-  var screen = Screen()
+  var screen = Screen(bracket())
   expect screen.press("").text().contains("Next: web-front, as drawn\n")
   expect screen.press(down).text().contains("Next: web-back, reversed\n")
   expect screen.press("lug").text().contains("Next: lug, as drawn, needs a run-off tab\n")
@@ -179,7 +163,7 @@ test "the preview follows the highlighted match" {
 
 test "`one-way` follows the direction, even where a corner has reversed it" {
   seams = seams_of("seam riser, oneway, 0 0, 0 9 corner, seam lug, oneway, 5 0 corner, 0 9")
-  var screen = Screen { state: State { picker: Picker(seams) }, session: ui.Session.new((80, 24)) }
+  var screen = Screen(seams)
   expect screen.press("").text().contains("Next: riser, reversed, one-way\n")
 
   shown = screen.press("\r").text()
@@ -189,14 +173,14 @@ test "`one-way` follows the direction, even where a corner has reversed it" {
 
 test "a reversed one-way seam's warning looks like a run-off tab's" {
   seams = seams_of("seam riser, oneway, 0 0, 0 9 corner, seam lug, 5 0 corner, 0 9")
-  var screen = Screen { state: State { picker: Picker(seams) }, session: ui.Session.new((80, 24)) }
+  var screen = Screen(seams)
   runs = screen.press("\r\r").runs().flat_map(row => row)
   expect runs.filter(run => run.style == warning).map(run => run.text.trim_end())
     == ["against its one-way direction", "needs a run-off tab"]
 }
 
 test "a long order scrolls, and a change brings its end back into view" {
-  var screen = Screen((80, 12))
+  var screen = Screen(bracket(), (80, 12))
   expect screen.press("\r".repeat(5)).text().contains("5. lug")
   expect screen.press(page_up.repeat(3)).text().contains("1. web-front")
   expect screen.press(page_down.repeat(3)).text().contains("5. lug")
@@ -205,7 +189,7 @@ test "a long order scrolls, and a change brings its end back into view" {
 }
 
 test "paging skips no row, even on a short screen" {
-  var screen = Screen((80, each(8..15)))
+  var screen = Screen(bracket(), (80, each(8..15)))
   var seen = screen.press("\r".repeat(6)).text()
   for _ in 0..24 { seen.add(screen.press(page_up).text()) }
   expect seen.contains(wording.tab_flag) and bracket().all(seam => seen.contains(". {seam.name}"))
@@ -232,7 +216,7 @@ test "whatever is pressed, each seam is either in the order or on offer" (choice
     home,
     end,
   ]
-  var screen = Screen()
+  var screen = Screen(bracket())
   for choice in choices { _ = screen.press(keys[choice % keys.size]) }
   _ = screen.press(escape)
 
@@ -241,7 +225,7 @@ test "whatever is pressed, each seam is either in the order or on offer" (choice
 }
 
 test "a screen of any size can be drawn" (columns: u8, rows: u8) {
-  var screen = Screen((Int(columns), Int(rows)))
+  var screen = Screen(bracket(), (Int(columns), Int(rows)))
   _ = screen.press("wf\rlug\rg")
 }
 
@@ -250,11 +234,7 @@ fn check_scrolling(seed: u64) {
 
   // Long names wrap, in the order and on the line for the next seam.
   part = List.filled_by(12, i => "seam {i}{" long".repeat(rng.below(20))}, 0 {i}, 9 {i}").join(",")
-  var screen = Screen {
-    state: State { picker: Picker(seams_of(part)) },
-    session: ui.Session.new((80, rng.between(9, 30))),
-  }
-
+  var screen = Screen(seams_of(part), (80, rng.between(9, 30)))
   _ = screen.press("\r".repeat(6))
 
   keys = ["\r", "\r", backspace, left, left, right, home, end, page_up, page_down]
@@ -277,13 +257,13 @@ test "the insertion point stays in view when a longer preview shortens the list"
 }
 
 test "the seam before the insertion point is in view with it" {
-  var screen = Screen((80, 15))
+  var screen = Screen(bracket(), (80, 15))
   shown = screen.press("\r".repeat(6) + each(left.repeat(3), home + right.repeat(3))).text()
   expect shown.contains("3. gusset-left") and shown.contains("> next seam goes here")
 }
 
 test "the screen shows the insertion point, and the next seam's travel from there" {
-  var screen = Screen((80, 16))
+  var screen = Screen(bracket(), (80, 16))
   expect screen.press("wf\rlug\r{left}").text() == """
     ╭ Seams: 4 left ───────────╮╭ Order ───────────────────────────────────────────╮
     │ Type part of a name      ││ 1. web-front                                     │
@@ -305,7 +285,7 @@ test "the screen shows the insertion point, and the next seam's travel from ther
 }
 
 test "with letters typed, Left, Right, Home and End move in the letters" {
-  var screen = Screen()
+  var screen = Screen(bracket())
   _ = screen.press("wf\rwb\r{left}us{home}g{right}{right}{left}s{end}e")
   expect screen.state.picker.typed == "gusse" and screen.state.picker.insertion_point == 1
 }
