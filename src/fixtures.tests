@@ -22,7 +22,7 @@ pub fn seams_named(names: [Text]) -> List<Seam> {
   seams_of(names.map(name => "seam {name}, 0 0, 9 0").join(","))
 }
 
-const bracket_text: Str = embed "../examples/bracket.seams"
+pub const bracket_text: Str = embed "../examples/bracket.seams"
 
 pub fn bracket() -> List<Seam> {
   drawing.parse(bracket_text) catch mistake { panic("the example has a mistake: {mistake}") }

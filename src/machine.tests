@@ -3,8 +3,8 @@ import extra/tui
 import server/scenarios { HostProcess, start_command }
 import ./main
 
-pub const part = "seam a\n0 0\n100 0\nseam b\n0 10\n100 10\nseam c\n0 20\n100 20\n"
-  + "seam rib 1\n0 30\n100 30 corner\n"
+pub const abc_part = "seam a\n0 0\n100 0\nseam b\n0 10\n100 10\nseam c\n0 20\n100 20\n"
+pub const part = abc_part + "seam rib 1\n0 30\n100 30 corner\n"
 
 pub fn with_part(scene: fn()) {
   scenarios.run(main.main, autostart: false, files: [("part.seams", part)], scene)

@@ -98,6 +98,22 @@ test "a one-way seam that a corner reverses has a warning in all three places" w
   })
 }
 
+test "a one-way warning comes after a failed save, and before the seams left out" with scenarios {
+  with_part(() => {
+    write_file("part.seams", riser_part)
+    app = open("--order new/job.order")
+    app.type_text("riser\r" + ctrl_d)
+    expect app.wait_for_exit(1s) == 1
+    expect app.stdout().lines()[0]
+      == "1. riser: reversed, 200.000 mm long, against its one-way direction"
+    expect messages(app) == [
+      "seam-order: can't save the order: new/job.order: no such file or folder",
+      "seam-order: riser is welded against its one-way direction",
+      "seam-order: the order leaves out 1 of 2 seams",
+    ]
+  })
+}
+
 test "with a corner at each end, it runs as drawn and only needs a tab" with scenarios {
   with_part(() => {
     write_file("part.seams", riser_part.replace("100 5 0\n", "100 5 0 corner\n"))

@@ -1,7 +1,33 @@
 // Opens and changes orders with the real main.
 import server/scenarios { read_file, write_file }
-import ./keys { backspace, ctrl_d, ctrl_s, end, escape, f5, home, left, right, up }
-import ./machine { offered, open, ordered, part, press, printed, with_part }
+import ./fixtures { bracket_text }
+import ./keys { backspace, ctrl_d, ctrl_s, down, end, escape, f5, home, left, right, up }
+import ./machine { abc_part, messages, offered, open, ordered, part, press, printed, with_part }
+
+test "the README's first example prints its order and its warning" with scenarios {
+  with_part(() => {
+    write_file("part.seams", bracket_text)
+    app = open("")
+    app.type_text("wf\rwb\rlug\r" + ctrl_d)
+    expect app.wait_for_exit(1s) == 0
+    expect messages(app) == ["seam-order: the order leaves out 3 of 6 seams"]
+    expect app.stdout() == """
+      1. web-front: as drawn, 200.000 mm long
+        20 60 0
+        220 60 0
+      travel 10.000 mm by (0, 10, 0)
+      2. web-back: reversed, 200.000 mm long
+        220 70 0
+        20 70 0
+      travel 144.309 mm by (80, -5, 120)
+      3. lug: as drawn, 40.000 mm long, needs a run-off tab
+        100 65 120
+        140 65 120
+      Total travel 154.309 mm
+
+      """
+  })
+}
 
 test "an order is opened, and a seam is put into its middle" with scenarios {
   with_part(() => {
@@ -61,6 +87,26 @@ test "an order is changed at its start without --order" with scenarios {
 
     app.type_text(ctrl_d)
     expect app.wait_for_exit(1s) == 0 and scenarios.count_files_containing("b\nc\n") == 0
+  })
+}
+
+test "moving the insertion point keeps the highlighted match" with scenarios {
+  with_part(() => {
+    write_file("part.seams", abc_part)
+    app = open("")
+    app.type_text("a\r" + down + home + "\r" + ctrl_d)
+    expect app.wait_for_exit(1s) == 0
+    expect app.stdout() == """
+      1. c: as drawn, 100.000 mm long
+        0 20 0
+        100 20 0
+      travel 20.000 mm by (0, -20, 0)
+      2. a: reversed, 100.000 mm long
+        100 0 0
+        0 0 0
+      Total travel 20.000 mm
+
+      """
   })
 }
 

@@ -4,7 +4,7 @@ import server/scenarios { HostProcess, read_file, read_file_bytes, write_file }
 import ./keys {
   backspace, ctrl_c, ctrl_d, ctrl_s, down, end, escape, f5, home, left, page_up, right, tab,
 }
-import ./machine { messages, open, ordered, part, press, printed, with_part }
+import ./machine { abc_part, messages, open, ordered, part, press, printed, with_part }
 
 test "an order is saved, changed, abandoned and reopened" with scenarios {
   with_part(() => {
@@ -24,6 +24,26 @@ test "an order is saved, changed, abandoned and reopened" with scenarios {
     expect again.wait_for_exit(1s) == 0
     expect printed(again) == "1. a: as drawn 2. c: reversed Total travel 20.000 mm"
     expect again.terminal_output().contains("the order leaves out 2 of 4 seams")
+  })
+}
+
+test "Ctrl-D makes a missing file even for an empty order" with scenarios {
+  with_part(() => {
+    write_file("part.seams", abc_part)
+    app = open()
+    app.type_text(ctrl_d)
+    expect app.wait_for_exit(1s) == 0 and app.stdout() == "Total travel 0.000 mm\n"
+    expect messages(app) == ["seam-order: the order leaves out 3 of 3 seams"]
+    expect read_file("job.order") == ""
+  })
+}
+
+test "Ctrl-C doesn't make a missing file" with scenarios {
+  with_part(() => {
+    app = open()
+    app.type_text("a\r" + ctrl_c)
+    expect app.wait_for_exit(1s) == 130 and app.stdout().is_empty() and messages(app).is_empty()
+    expect read_file("job.order") is none
   })
 }
 
@@ -122,6 +142,18 @@ test "Ctrl-D leaves a file that has changed, and still prints" with scenarios {
     expect app.wait_for_exit(1s) == 1 and printed(app) == "1. a: as drawn Total travel 0.000 mm"
     expect messages(app)[0] == "seam-order: can't save the order: job.order: the file has changed"
     expect read_file("job.order") == "c\nb\na\n"
+  })
+}
+
+test "a file has changed even if it now has just what would be saved" with scenarios {
+  with_part(() => {
+    write_file("job.order", "a\n")
+    app = open()
+    write_file("job.order", "a\nb\n")
+    app.type_text("b\r" + ctrl_d)
+    expect app.wait_for_exit(1s) == 1
+    expect messages(app)[0] == "seam-order: can't save the order: job.order: the file has changed"
+    expect printed(app) == "1. a: as drawn 2. b: reversed Total travel 10.000 mm"
   })
 }
 

@@ -76,6 +76,12 @@ test "typing the start of a name inserts that seam" {
   expect picked(["frame-back", "frame-front"], "FRAME F") == ["frame-front"]
 }
 
+test "a typed space stands for an underscore, but a typed hyphen has to be in the name" {
+  names: List<Text> = ["rib_1_left", "rib_1_right"]
+  expect picked(names, each("rib 1 r", "rib_1_r")) == ["rib_1_right"]
+  expect picked(names, "rib-1-r").is_empty()
+}
+
 test "a typed word goes with the name's word in the same place" {
   pass = each(1, 2)
   expect picked(["rib 1 pass 2", "rib 2 pass 1", "rib 2 pass 2"], "rib 2 p {pass}")
