@@ -65,8 +65,7 @@ pub type Picker {
   }
 
 spec fn is_index_of(index: Index, seams: [Frozen<Seam>]) -> Bool {
-  index.name_keys().size == seams.size
-    and every i, seam in seams { index.name_keys()[i] == name_key(seam.name) }
+  index.keys.size == seams.size and every i, seam in seams { index.keys[i] == name_key(seam.name) }
 }
 
 // The order starts with the seams at the positions in `opened`.
