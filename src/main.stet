@@ -7,7 +7,7 @@ import screen_io { ScreenIo }
 import system
 import terminal
 import extra/term_ui as ui
-import ./drawing
+import ./drawing { have_different_names }
 import ./name_list
 import ./order_file { OrderFile, why_not_saved }
 import ./picker { Picker }
@@ -27,26 +27,27 @@ Options is cli.Cli { drawing as "DRAWING", order as "--order FILE" }
 // How long the program has to finish after a signal such as SIGTERM.
 const time_to_stop = 5s
 
-// An order file's bytes, which are none if it's missing, and the positions of the seams it names.
-data Opened { contents: List<u8>? = none, positions: List<Size> = [] }
+// Returns none, after saying why, if there's an order file that can't be read or has bad lines.
+fn starting_state(take seams: List<Seam>, order: cli.File?) -> view.State? {
+  proved require have_different_names(seams)
 
-// Returns none, after saying why, if the file can't be read or has bad lines.
-fn read_order(file: cli.File, seams: [Seam]) -> Opened? {
-  names = io.read_text(file.path()) catch e {
-    if e.reason is :missing { return Opened {} }
-    Log.line("seam-order: {system.unquoted_line(e.unquoted())}")
-    return none
+  claim if result is some(state) and state.file is some(file) {
+    not file.differs_from(state.picker.order)
   }
 
-  positions = name_list.parse(names, seams) catch bad {
-    for line in bad.lines {
-      Log.line("seam-order: {system.unquoted_line("{file.text()}: {line.message()}")}")
+  named = order else return view.State { picker: Picker(seams) }
+  (file, positions) = OrderFile.open(named.path(), seams) catch e {
+    match e {
+      io.Error(error) => Log.line("seam-order: {system.unquoted_line(error.unquoted())}")
+      name_list.BadLines(bad) => for line in bad.lines {
+        Log.line("seam-order: {system.unquoted_line("{named.text()}: {line.message()}")}")
+      }
     }
 
     return none
   }
 
-  Opened { contents: names.into_bytes(), positions }
+  view.State { picker: Picker(seams, positions), file }
 }
 
 fn run_on_screen(edit state: view.State) -> ui.Ending {
@@ -141,15 +142,7 @@ fn main() -> u8 {
     return io.report(1, "seam-order: line {mistake.line_number}: {mistake.problem.message}")
   }
 
-  opened = if options.order is some(named) {
-    read_order(named, seams) else return 1
-  } else {
-    Opened {}
-  }
-
-  picker = Picker(seams, opened.positions)
-  file = options.order.map(named => OrderFile(named.path(), opened.contents, picker.order))
-  var state = view.State { picker, file }
+  var state = starting_state(seams, options.order) else return 1
   ending = run_on_screen(edit state) catch e {
     return io.report(1, "seam-order: can't use the terminal: {e}")
   }

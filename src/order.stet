@@ -51,6 +51,8 @@ pub spec fn Order.has(self, seam: Seam) -> Bool {
   any weld in @welds { weld.seam.name == seam.name }
 }
 
+pub fn Order.names(self) -> List<Text> { @welds.map(weld => weld.seam.name) }
+
 // Returns false if the seam is already in the order.
 pub fn Order.insert(edit self, at: Size, seam: Frozen<Seam>) -> Bool {
   require at <= @welds.size

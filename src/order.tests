@@ -28,7 +28,7 @@ test "a seam is refused a second time, but can come back once it's removed" {
   var order = order_of([web(), lug()])
   expect not order.insert(each(0..=2), web()) and not order.insert(2, lug())
   order.remove(1)
-  expect order.welds.map(weld => weld.seam.name) == ["web"] and order.travel() == 0
+  expect order.names() == ["web"] and order.travel() == 0
   expect order.insert(1, lug()) and order.travel() == 50
 }
 

@@ -1,26 +1,39 @@
-// The file that an order is saved in.
+// Opens and saves the file that an order is kept in. name_list.stet has its format.
 import file_changes { Snapshot }
 import io
-import ./name_list
+import ./name_list { are_different_positions }
 import ./order { Order }
+import ./seam { Seam }
 
 pub type OrderFile {
   path: Path,
-  // The sequence and the bytes that were last opened or saved. They're frozen because they're
-  // copied at every key.
-  pub readonly saved: Frozen<List<Text>>,
-  contents: Frozen<Snapshot>,
+  // What was last opened or saved. They're frozen because they're copied at every key.
+  // The names say whether an order is unsaved, and the bytes whether the file has changed.
+  pub readonly last_names: Frozen<List<Text>>,
+  last_bytes: Frozen<Snapshot>,
 }
 
-// `contents` is what was read from the file, or none if it was missing, and `order` came from that.
-pub fn OrderFile.new(take path: Path, take contents: List<u8>?, order: Order) -> OrderFile {
-  claim not result.differs_from(order) and result.contents.bytes == old contents
-
-  OrderFile {
-    path,
-    saved: Frozen.of(names_in(order)),
-    contents: Frozen.of(Snapshot { bytes: contents }),
+// Also returns the positions in `seams` of those that the file names. A missing file names none.
+pub fn OrderFile.open(take path: Path, seams: [Seam]) -> (OrderFile, List<Size>) {
+  claim if succeeds { are_different_positions(result.1, seams.size) }
+  claim if succeeds {
+    result.0.last_names == Frozen.of(result.1.map(at => seams[at].name))
   }
+
+  // It remembers just the bytes that it read.
+  claim if succeeds {
+    if result.0.last_bytes.bytes is some(bytes) {
+      any io.read_text(from, _) returned text { from == result.0.path and text.bytes == bytes }
+    } else {
+      io.read_text failed io.Error { reason: :missing, .. }
+    }
+  }
+
+  text: Text? = io.read_text(path) catch io.Error { reason: :missing, .. } { none }
+  positions = name_list.parse(text else "", seams)
+  last_names = Frozen.of(positions.map(at => seams[at].name))
+  last_bytes = Frozen.of(Snapshot { bytes: text.map(found => copy found.bytes) })
+  (OrderFile { path, last_names, last_bytes }, positions)
 }
 
 // Fails with `changed` if someone else has changed the file, unless it `replaces_changes`.
@@ -37,13 +50,13 @@ pub fn OrderFile.save(edit self, order: Order, replaces_changes: Bool = false) {
   claim before Snapshot.replace_if_unchanged(expected, path, text) {
     path == old @path
       and text == name_list.text(order).bytes
-      and (expected.bytes is none or expected.bytes == old @contents.bytes)
+      and (expected.bytes is none or expected.bytes == old @last_bytes.bytes)
   }
 
   claim if succeeds {
     (io.save returned _ or Snapshot.replace_if_unchanged returned _)
-      and @saved == Frozen.of(names_in(order))
-      and @contents.bytes is some(bytes)
+      and @last_names == Frozen.of(order.names())
+      and @last_bytes.bytes is some(bytes)
       and bytes == name_list.text(order).bytes
   }
 
@@ -53,14 +66,14 @@ pub fn OrderFile.save(edit self, order: Order, replaces_changes: Bool = false) {
   if replaces_changes or is_device(@path) {
     io.save(@path, text)
   } else {
-    @contents.replace_if_unchanged(@path, text) catch io.Error { reason: :changed, .. } {
+    @last_bytes.replace_if_unchanged(@path, text) catch io.Error { reason: :changed, .. } {
       // A file that was deleted has nothing to lose. Any other change fails this too.
       Snapshot { bytes: none }.replace_if_unchanged(@path, text)
     }
   }
 
-  @saved = Frozen.of(names_in(order))
-  @contents = Frozen.of(Snapshot { bytes: text.into_bytes() })
+  @last_names = Frozen.of(order.names())
+  @last_bytes = Frozen.of(Snapshot { bytes: text.into_bytes() })
 }
 
 // One such as /dev/null can be written, but has no contents to compare.
@@ -71,15 +84,13 @@ pub fn why_not_saved(error: io.Error) -> Text {
 }
 
 pub fn OrderFile.differs_from(self, order: Order) -> Bool {
-  claim result == (names_in(order) != @saved)
+  claim result == (order.names() != @last_names)
 
   // The screen asks this several times for each key, so it doesn't copy the names.
-  if order.welds.size != @saved.size { return true }
+  if order.welds.size != @last_names.size { return true }
   for row, weld in order.welds {
-    if weld.seam.name != @saved[row] { return true }
+    if weld.seam.name != @last_names[row] { return true }
   }
 
   false
 }
-
-fn names_in(order: Order) -> List<Text> { order.welds.map(weld => weld.seam.name) }

@@ -3,28 +3,26 @@ import ./fixtures { bracket, seams_named }
 
 fn Picker.offered(self) -> List<Text> { @matches.map(position => @seams[position].name) }
 
-fn Picker.ordered(self) -> List<Text> { @order.welds.map(weld => weld.seam.name) }
-
 test "the best match is appended, and isn't offered again until it's removed" {
   var picker = Picker(bracket())
   picker.search("web")
   expect picker.offered() == ["web-back", "web-front"]
 
   picker.insert_selected()
-  expect picker.ordered() == ["web-back"] and picker.typed == "" and picker.seams_left() == 5
+  expect picker.order.names() == ["web-back"] and picker.typed == "" and picker.seams_left() == 5
 
   picker.search("web")
   expect picker.offered() == ["web-front"]
 
   picker.remove_previous()
-  expect picker.ordered().is_empty() and picker.offered() == ["web-back", "web-front"]
+  expect picker.order.names().is_empty() and picker.offered() == ["web-back", "web-front"]
 }
 
 test "nothing is appended if nothing matches" {
   var picker = Picker(bracket())
   picker.search("zz")
   picker.insert_selected()
-  expect picker.ordered().is_empty() and picker.typed == "zz" and picker.preview() is none
+  expect picker.order.names().is_empty() and picker.typed == "zz" and picker.preview() is none
 }
 
 test "the preview is the weld that's appended" {
@@ -42,7 +40,7 @@ test "the selected match is appended, and the selection goes back to the top" {
   picker.search("gusset")
   picker.select(1)
   picker.insert_selected()
-  expect picker.ordered() == ["gusset-right"] and picker.selected == 0
+  expect picker.order.names() == ["gusset-right"] and picker.selected == 0
 }
 
 test "a full name and Enter append that seam or nothing, among similar names" (seed: u64) {
@@ -64,6 +62,6 @@ test "a full name and Enter append that seam or nothing, among similar names" (s
     picker.search(spellings[rng.below(3)])
     picker.insert_selected()
     expected.push_unique(name)
-    expect picker.ordered() == expected
+    expect picker.order.names() == expected
   }
 }

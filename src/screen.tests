@@ -20,7 +20,7 @@ pub fn Screen.press(edit self, keys: Str) -> tui.Frame {
   @session.render((edit provider) => with ui.View = edit provider { view.show(edit @state) })
 }
 
-pub fn Screen.ordered(self) -> List<Text> { @state.picker.order.welds.map(weld => weld.seam.name) }
+pub fn Screen.ordered(self) -> List<Text> { @state.picker.order.names() }
 
 // The order that Ctrl-D would print.
 pub fn Screen.printed(self) -> Text { report.text(@state.picker.order) }
