@@ -18,9 +18,14 @@ pub data State {
   picker: Picker,
   file: OrderFile? = none,
   // Why Ctrl-S didn't save, if it was the last key.
-  notice: Text? = none,
-  // Whether that was because the file has changed, so that another Ctrl-S replaces it.
-  offers_to_replace: Bool = false,
+  refusal: Refusal? = none,
+}
+
+pub type Refusal = no_file | failed(io.Error)
+
+// After a save is refused because the file has changed, another Ctrl-S replaces it.
+fn offers_to_replace(refusal: Refusal?) -> Bool {
+  refusal is some(:failed(error)) and error.reason is :changed
 }
 
 pub fn show(edit state: State) {
@@ -46,8 +51,8 @@ pub fn show(edit state: State) {
     ui.panel(title, width: :fill, padding: (1, 0), () => order_list(picker))
   })
 
-  if state.notice is some(notice) { ui.text(notice, style: warning) }
-  if state.offers_to_replace {
+  if state.refusal is some(refusal) { ui.text(notice(refusal), style: warning) }
+  if offers_to_replace(state.refusal) {
     ui.text("Another Ctrl-S will replace the file.", style: warning)
   }
 
@@ -55,7 +60,7 @@ pub fn show(edit state: State) {
   help_lines(picker)
 }
 
-// Sees every key first, since any of them clears the notice and the offer. Returns true for Ctrl-S.
+// Sees every key first, since any of them clears the last refusal. Returns true for Ctrl-S.
 fn handle_save_key(edit state: State, event: tui.Event) -> Bool {
   claim identical(state.picker, old state.picker)
   claim never uses files except [OrderFile.save]
@@ -65,25 +70,30 @@ fn handle_save_key(edit state: State, event: tui.Event) -> Bool {
 
   // Someone else's change is only replaced by the very next key after a save was refused for it.
   claim before OrderFile.save(_, _, replaces_changes) {
-    replaces_changes == old state.offers_to_replace
+    replaces_changes == offers_to_replace(old state.refusal)
   }
 
-  claim state.offers_to_replace == (OrderFile.save failed io.Error { reason: :changed, .. })
+  claim offers_to_replace(state.refusal)
+    == (OrderFile.save failed io.Error { reason: :changed, .. })
 
-  replaces_changes = replace(edit state.offers_to_replace, false)
-  state.notice = none
+  replaces_changes = offers_to_replace(state.refusal)
+  state.refusal = none
   if event is not :key(:char('s'), :ctrl) { return false }
 
   if edit state.file is some(file) {
-    file.save(state.picker.order, replaces_changes) catch e {
-      state.notice = "Can't save: {why_not_saved(e)}"
-      state.offers_to_replace = e.reason is :changed
-    }
+    file.save(state.picker.order, replaces_changes) catch e { state.refusal = :failed(e) }
   } else {
-    state.notice = "To save, start with --order FILE."
+    state.refusal = :no_file
   }
 
   true
+}
+
+fn notice(refusal: Refusal) -> Text {
+  match refusal {
+    :no_file => "To save, start with --order FILE."
+    :failed(error) => "Can't save: {why_not_saved(error)}"
+  }
 }
 
 // Takes the keys that the search box would otherwise get. Returns false for the rest.
