@@ -4,7 +4,7 @@
 import cli
 import io
 import screen_io { ScreenIo }
-import system
+import system { unquoted_line }
 import terminal
 import extra/term_ui as ui
 import ./drawing { have_different_names }
@@ -27,6 +27,15 @@ Options is cli.Cli { drawing as "DRAWING", order as "--order FILE" }
 // How long the program has to finish after a signal such as SIGTERM.
 const time_to_stop = 5s
 
+// Writes a line to standard error.
+fn warn(message: LogLine) { Log.line("seam-order: {message}") }
+
+// Returns the exit code for a failure, after saying what it was.
+fn report_failure(message: LogLine) -> u8 {
+  warn(message)
+  1
+}
+
 // Returns none, after saying why, if there's an order file that can't be read or has bad lines.
 fn starting_state(take seams: List<Seam>, order: cli.File?) -> view.State? {
   proved require have_different_names(seams)
@@ -38,9 +47,9 @@ fn starting_state(take seams: List<Seam>, order: cli.File?) -> view.State? {
   named = order else return view.State { picker: Picker(seams) }
   (file, positions) = OrderFile.open(named.path(), seams) catch e {
     match e {
-      io.Error(error) => Log.line("seam-order: {system.unquoted_line(error.unquoted())}")
+      io.Error(error) => warn(unquoted_line(error.unquoted()))
       name_list.BadLines(bad) => for line in bad.lines {
-        Log.line("seam-order: {system.unquoted_line("{named.text()}: {line.message()}")}")
+        warn(unquoted_line("{named.text()}: {line.message()}"))
       }
     }
 
@@ -78,19 +87,17 @@ fn print_order(picker: Picker) -> u8 {
   // These come first, since a print that fails or is stopped may still have put out such a seam.
   for weld in picker.order.welds {
     if weld.is_against_one_way() {
-      Log.line(
-        "seam-order: {system.unquoted_line("{weld.seam.name} is welded {wording.one_way_flag}")}"
-      )
+      warn(unquoted_line("{weld.seam.name} is welded {wording.one_way_flag}"))
     }
   }
 
   io.write_stdout(report.text(picker.order)) catch e {
-    return io.report(1, "seam-order: can't print the order: {e}")
+    return report_failure("can't print the order: {e}")
   }
 
   left = picker.seams_left()
   if left > 0 {
-    Log.line("seam-order: the order leaves out {left} of {picker.seams.size} seams")
+    warn("the order leaves out {left} of {picker.seams.size} seams")
   }
 
   0
@@ -112,8 +119,7 @@ fn finish(edit state: view.State) -> u8 {
   var save_code: u8 = 0
   if edit state.file is some(file) {
     file.save(state.picker.order) catch e {
-      save_code =
-        io.report(1, "seam-order: can't save the order: {system.unquoted_line(why_not_saved(e))}")
+      save_code = report_failure("can't save the order: {unquoted_line(why_not_saved(e))}")
     }
   }
 
@@ -137,14 +143,14 @@ fn main() -> u8 {
   claim if result == 0 { print_order returned 0 or cli.report called }
 
   options = cli.read<Options>("seam-order") catch e { return cli.report(e) }
-  text = io.read_text(options.drawing.path()) catch e { return io.report(1, "seam-order: {e}") }
+  text = io.read_text(options.drawing.path()) catch e { return report_failure("{e}") }
   seams = drawing.parse(text) catch mistake {
-    return io.report(1, "seam-order: line {mistake.line_number}: {mistake.problem.message}")
+    return report_failure("line {mistake.line_number}: {mistake.problem.message}")
   }
 
   var state = starting_state(seams, options.order) else return 1
   ending = run_on_screen(edit state) catch e {
-    return io.report(1, "seam-order: can't use the terminal: {e}")
+    return report_failure("can't use the terminal: {e}")
   }
 
   match ending {
