@@ -1,7 +1,8 @@
 // Reads a drawing's text. README.md describes the format.
 import ./geometry { Point, Vector, is_same_place }
 import ./line_endings { with_line_feeds }
-import ./seam { Seam, fits_a_line, name_key }
+import ./names { fits_a_line, have_different_names, name_key }
+import ./seam { Seam }
 import ./sketch { Sketch, sketch_of, sketches_in, place_in, with_point }
 
 pub table Problem     | message: LogLine {
@@ -43,12 +44,6 @@ type Reader {
       and fits_a_line(draft.name)
       and every seam in @seams { name_key(seam.name) != name_key(draft.name) }
   }
-
-pub spec fn have_different_names(seams: [Seam]) -> Bool {
-  every i in 0..seams.size {
-    every j in 0..i { name_key(seams[i].name) != name_key(seams[j].name) }
-  }
-}
 
 spec fn sketches_of(seams: [Seam]) -> [Sketch] {
   seams.map(seam => sketch_of(seam.name, seam.points, seam.corners, seam.is_one_way))

@@ -7,8 +7,9 @@ import screen_io { ScreenIo }
 import system { unquoted_line }
 import terminal
 import extra/term_ui as ui
-import ./drawing { have_different_names }
+import ./drawing
 import ./name_list
+import ./names { have_different_names }
 import ./order_file { OrderFile, why_not_saved }
 import ./picker { Picker }
 import ./report

@@ -1,10 +1,10 @@
 // An order as it's saved, which is one seam's name on each line.
 import unicode
-import ./drawing { have_different_names }
 import ./line_endings { with_line_feeds }
-import ./weld { Weld }
+import ./names { are_different_positions, fits_a_line, have_different_names, name_key }
 import ./order { Order }
-import ./seam { Seam, fits_a_line, name_key }
+import ./seam { Seam }
+import ./weld { Weld }
 
 pub type Problem = unknown(name: Text) | repeated(name: Text, first_line: Int)
 pub data BadLine { line_number: Int, problem: Problem }
@@ -31,20 +31,12 @@ spec fn name_lines(welds: [Weld]) -> [u8] {
   name_lines(welds[..welds.size - 1]) + last.seam.name.bytes + ['\n']
 }
 
-pub spec fn are_different_positions(positions: [Size], count: Int) -> Bool {
-  every i, position in positions {
-    position < count and every j in 0..i { positions[j] != position }
-  }
-}
-
 // Returns the positions in `seams` of those that are named.
 pub fn parse(names: Str, seams: [Seam]) -> List<Size> {
+  spec lines = lines_of(with_line_feeds(names), seams)
+  claim succeeds == are_all_good(lines, seams)
   claim if succeeds { are_different_positions(result, seams.size) }
-  claim if succeeds {
-    are_named(result, seams, keys_in(lines_of(with_line_feeds(names), seams)))
-  }
-
-  claim succeeds == are_all_good(lines_of(with_line_feeds(names), seams), seams)
+  claim if succeeds { are_named(result, seams, keys_in(lines)) }
 
   find_seams(lines_of(with_line_feeds(names), seams), seams)
 }

@@ -47,9 +47,11 @@ pub fn Order.new(take corners: Corners, seams: [Frozen<Seam>] = []) -> Order {
   Order { corners, welds }
 }
 
-pub spec fn Order.has(self, seam: Seam) -> Bool {
-  any weld in @welds { weld.seam.name == seam.name }
+pub spec fn has_seam(welds: [Weld], seam: Seam) -> Bool {
+  any weld in welds { weld.seam.name == seam.name }
 }
+
+pub spec fn Order.has(self, seam: Seam) -> Bool { has_seam(@welds, seam) }
 
 pub fn Order.names(self) -> List<Text> { @welds.map(weld => weld.seam.name) }
 
@@ -57,7 +59,7 @@ pub fn Order.names(self) -> List<Text> { @welds.map(weld => weld.seam.name) }
 pub fn Order.insert(edit self, at: Size, seam: Frozen<Seam>) -> Bool {
   require at <= @welds.size
 
-  claim result == every weld in old @welds { weld.seam.name != seam.name }
+  claim result == not (old self).has(seam)
   claim if result {
     has_one_more(old @welds, @welds, at) and identical(@welds[at], (old self).weld_at(at, seam))
   } else {

@@ -1,7 +1,8 @@
 // Opens and saves the file that an order is kept in. name_list.stet has its format.
 import file_changes { Snapshot }
 import io
-import ./name_list { are_different_positions }
+import ./name_list
+import ./names { are_different_positions }
 import ./order { Order }
 import ./seam { Seam }
 

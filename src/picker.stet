@@ -1,10 +1,9 @@
 // The state of the interface, and what the programmer can do to it.
 import ./corners { Corners, is_near_a_mark }
-import ./drawing { have_different_names }
 import ./geometry { Point }
-import ./name_list { are_different_positions }
-import ./order { Order, has_one_more }
-import ./seam { Seam, name_key }
+import ./names { are_different_positions, have_different_names, name_key }
+import ./order { Order, has_one_more, has_seam }
+import ./seam { Seam }
 import ./search { Index }
 import ./weld { Weld }
 
@@ -230,7 +229,7 @@ proof fn seams_left_count(seams: [Frozen<Seam>], welds: [Weld]) {
     any seam in seams { identical(seam, weld.seam) }
   }
 
-  claim seams.count(seam => not has_name(welds, seam.name)) == seams.size - welds.size
+  claim seams.count(seam => not has_seam(welds, seam)) == seams.size - welds.size
 
   if welds.last() is some(last)
       and seams.find_where(seam => seam.name == last.seam.name) is some(at) {
@@ -239,12 +238,8 @@ proof fn seams_left_count(seams: [Frozen<Seam>], welds: [Weld]) {
     count_differs_at(
       seams,
       at,
-      seam => not has_name(earlier, seam.name),
-      seam => not has_name(welds, seam.name),
+      seam => not has_seam(earlier, seam),
+      seam => not has_seam(welds, seam),
     )
   }
-}
-
-spec fn has_name(welds: [Weld], name: Str) -> Bool {
-  any weld in welds { weld.seam.name == name }
 }

@@ -2,7 +2,7 @@
 import text_search
 import unicode
 import extra/fuzzy
-import ./seam { name_key }
+import ./names { name_key }
 
 // Each list has one form of every name, in the drawing's order. What's typed is put into the same
 // three forms, to be compared with them.
