@@ -2,21 +2,16 @@
 import ./corners { Corners }
 import ./geometry { Gap, Millimeters, Point, distance, gap }
 import ./seam { Seam }
-import ./weld { Weld, avoids_corners, keeps_its_way, knows_its_choice, starts_at_nearer_end }
+import ./weld { Weld, obeys_the_rules }
 
 pub type Order { pub readonly corners: Corners, pub readonly welds: List<Weld> = [] }
   // No seam is welded twice.
   claim every i in 0..@welds.size {
     every j in 0..i { @welds[i].seam.name != @welds[j].seam.name }
   }
-  claim every weld in @welds {
-    avoids_corners(weld, @corners)
-      and keeps_its_way(weld, @corners)
-      and knows_its_choice(weld, @corners)
-  }
-  // A seam's nearer end is measured from where the seam before it stops.
+  // Each weld obeys the rules, with the torch where the one before it stops.
   claim every i, weld in @welds {
-    starts_at_nearer_end(weld, @corners, if i == 0 { none } else { @welds[i - 1].stop() })
+    obeys_the_rules(weld, @corners, if i == 0 { none } else { @welds[i - 1].stop() })
   }
   // Whatever is done to an order, it gains or loses at most one seam.
   claim every method {
@@ -76,10 +71,7 @@ pub fn Order.insert(edit self, at: Size, seam: Frozen<Seam>) -> Bool {
 pub fn Order.weld_at(self, at: Size, seam: Frozen<Seam>) -> Weld {
   require at <= @welds.size
 
-  claim identical(result.seam, seam)
-  claim avoids_corners(result, @corners)
-    and keeps_its_way(result, @corners)
-    and starts_at_nearer_end(result, @corners, @torch_before(at))
+  claim identical(result.seam, seam) and obeys_the_rules(result, @corners, @torch_before(at))
 
   Weld(seam, @corners, @torch_before(at))
 }
@@ -95,6 +87,8 @@ pub fn Order.remove(edit self, at: Size) {
 
 // Chooses the directions again from `first` on, since each depends on the one before it.
 fn redirect(edit welds: List<Weld>, first: Size) {
+  // These spell out what the loop does, for the proofs that `insert` and `remove` keep Order's
+  // claims. Without them those proofs need a long search.
   claim welds.size == (old welds).size
   claim every i, weld in welds {
     identical(weld.seam, (old welds)[i].seam)

@@ -11,11 +11,46 @@ pub type Weld {
   pub readonly has_choice: Bool,
 }
 
-// `torch` is where the last weld stopped, if there was one.
+// The whole rule for a seam's direction, in its order of priority. `torch` is where the weld before
+// it stopped, if there was one.
+spec fn has_right_direction(weld: Weld, corners: Corners, torch: Point?) -> Bool {
+  // If just one end is a corner, the arc starts there, so that its crater is at the other.
+  if corners.is_near(weld.start()) != corners.is_near(weld.stop()) {
+    return corners.is_near(weld.start())
+  }
+
+  // Otherwise a one-way seam runs as drawn.
+  if weld.seam.is_one_way { return not weld.is_reversed }
+
+  // Any other starts at the end that's nearer to the torch. With no torch or a tie, it's as drawn.
+  from = torch else return not weld.is_reversed
+  if weld.is_reversed {
+    distance(from, weld.start()) < distance(from, weld.stop())
+  } else {
+    distance(from, weld.start()) <= distance(from, weld.stop())
+  }
+}
+
+// The arc never stops on a corner while the seam's other end isn't one, and the seam is flagged
+// exactly when both are.
+pub spec fn avoids_corners(weld: Weld, corners: Corners) -> Bool {
+  if corners.is_near(weld.stop()) {
+    corners.is_near(weld.start()) and weld.needs_run_off_tab
+  } else {
+    not weld.needs_run_off_tab
+  }
+}
+
+// All that's claimed of a weld: its direction, its crater and tab, and what it keeps for `follow`.
+pub spec fn obeys_the_rules(weld: Weld, corners: Corners, torch: Point?) -> Bool {
+  ends_are_alike = corners.is_near(weld.start()) == corners.is_near(weld.stop())
+  has_right_direction(weld, corners, torch)
+    and avoids_corners(weld, corners)
+    and weld.has_choice == (ends_are_alike and not weld.seam.is_one_way)
+}
+
 pub fn Weld.new(take seam: Frozen<Seam>, corners: Corners, torch: Point?) -> Weld {
-  claim identical(result.seam, seam) and knows_its_choice(result, corners)
-  claim avoids_corners(result, corners) and starts_at_nearer_end(result, corners, torch)
-  claim keeps_its_way(result, corners)
+  claim identical(result.seam, seam) and obeys_the_rules(result, corners, torch)
 
   (first_is_corner, last_is_corner) = (corners.is_near(seam.first()), corners.is_near(seam.last()))
   has_choice = first_is_corner == last_is_corner and not seam.is_one_way
@@ -35,40 +70,6 @@ pub fn Weld.follow(edit self, torch: Point?) {
 
 fn is_last_end_nearer(seam: Seam, torch: Point?) -> Bool {
   torch is some(from) and distance(from, seam.last()) < distance(from, seam.first())
-}
-
-pub spec fn knows_its_choice(weld: Weld, corners: Corners) -> Bool {
-  weld.has_choice
-    == (not weld.seam.is_one_way and corners.is_near(weld.start()) == corners.is_near(weld.stop()))
-}
-
-// The arc never stops on a corner while the seam's other end isn't one, and the seam is flagged
-// exactly when both are.
-pub spec fn avoids_corners(weld: Weld, corners: Corners) -> Bool {
-  if corners.is_near(weld.stop()) {
-    corners.is_near(weld.start()) and weld.needs_run_off_tab
-  } else {
-    not weld.needs_run_off_tab
-  }
-}
-
-// A one-way seam runs as drawn, unless its last point is a corner and its first isn't.
-pub spec fn keeps_its_way(weld: Weld, corners: Corners) -> Bool {
-  if not weld.seam.is_one_way { return true }
-  weld.is_reversed == (corners.is_near(weld.seam.last()) and not corners.is_near(weld.seam.first()))
-}
-
-// When the corners leave a choice and the seam isn't one-way, the torch goes to the nearer end. On
-// a tie, or with no earlier weld, the seam runs as drawn.
-pub spec fn starts_at_nearer_end(weld: Weld, corners: Corners, torch: Point?) -> Bool {
-  if weld.seam.is_one_way { return true }
-  if corners.is_near(weld.start()) != corners.is_near(weld.stop()) { return true }
-  from = torch else return not weld.is_reversed
-  if weld.is_reversed {
-    distance(from, weld.start()) < distance(from, weld.stop())
-  } else {
-    distance(from, weld.start()) <= distance(from, weld.stop())
-  }
 }
 
 pub fn Weld.is_against_one_way(self) -> Bool { @seam.is_one_way and @is_reversed }
