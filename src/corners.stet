@@ -11,7 +11,7 @@ pub type Corners { marks: Frozen<List<Point>> }
 pub fn Corners.new(seams: [Frozen<Seam>]) -> Corners {
   claim every place: Point { result.is_near(place) == is_near_a_mark(seams, place) }
 
-  Corners { marks: Frozen.of(seams.flat_map(seam => seam.corners)) }
+  Corners { marks: Frozen.of(seams.flat_map(seam => seam.marks)) }
 }
 
 // This looks at every mark, so ask once for each end of a weld, and keep the answer.
@@ -21,6 +21,6 @@ pub fn Corners.is_near(self, place: Point) -> Bool {
 
 pub spec fn is_near_a_mark(seams: [Frozen<Seam>], place: Point) -> Bool {
   any seam in seams {
-    any mark in seam.corners { distance(mark, place).units < 1000 }
+    any mark in seam.marks { distance(mark, place).units < 1000 }
   }
 }

@@ -25,7 +25,7 @@ type Draft {
   line_number: Int,
   name: Text,
   points: List<Point> = [],
-  corners: List<Point> = [],
+  marks: List<Point> = [],
   is_one_way: Bool = false,
 }
 
@@ -46,7 +46,7 @@ type Reader {
   }
 
 spec fn sketches_of(seams: [Seam]) -> [Sketch] {
-  seams.map(seam => sketch_of(seam.name, seam.points, seam.corners, seam.is_one_way))
+  seams.map(seam => sketch_of(seam.name, seam.points, seam.marks, seam.is_one_way))
 }
 
 spec fn Reader.sketches(self) -> [Sketch] {
@@ -54,7 +54,7 @@ spec fn Reader.sketches(self) -> [Sketch] {
   sketches_of(@seams) + [draft.sketch()]
 }
 
-spec fn Draft.sketch(self) -> Sketch { sketch_of(@name, @points, @corners, @is_one_way) }
+spec fn Draft.sketch(self) -> Sketch { sketch_of(@name, @points, @marks, @is_one_way) }
 
 pub fn parse(text: Str) -> List<Seam> {
   // The seams are those of the text, in its order, each with just its own lines' points and marks.
@@ -145,7 +145,7 @@ fn Reader.add_point(edit self, words: [Str]) {
   @has_z = has_z
 
   draft.points.push(point)
-  if is_corner { draft.corners.push(point) }
+  if is_corner { draft.marks.push(point) }
 }
 
 fn Reader.end_seam(edit self) {
@@ -153,12 +153,12 @@ fn Reader.end_seam(edit self) {
     @draft is none and identical(sketches_of(@seams), (old self).sketches())
   }
 
-  Draft { line_number, name, points, corners, is_one_way } = @draft.take() else return
+  Draft { line_number, name, points, marks, is_one_way } = @draft.take() else return
   if points.size < 2 or points.all(point => is_same_place(point, points[0])) {
     fail Mistake { line_number, problem: :too_short }
   }
 
-  @seams.push(Seam(name, points, corners, is_one_way))
+  @seams.push(Seam(name, points, marks, is_one_way))
 }
 
 fn parse_point(words: [Str]) -> Point {

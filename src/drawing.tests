@@ -34,7 +34,7 @@ test "a CR by itself ends a comment, and counts as a line" {
 test "all the rest of a seam line is the name" {
   name = each("weld #3", "top corner", "web 0 0 corner")
   seam = parse("seam {name}\n0 0\n1 1")[0]
-  expect seam.name == name and seam.points.size == 2 and seam.corners.is_empty()
+  expect seam.name == name and seam.points.size == 2 and seam.marks.is_empty()
 }
 
 test "names that differ by an invisible character are different" {
@@ -116,16 +116,16 @@ test "any text is either read or refused" (text: Text) {
   _ = mistake_in("seam a\n0 0\n{text}")
 }
 
-data Mark { point: Point, is_corner: Bool }
+data DrawnPoint { place: Point, is_corner: Bool }
 
-// Each seam goes from the origin through its marks, 30 times over, and ends somewhere else.
-fn lines_of(seams: [List<Mark>]) -> List<Text> {
+// Each seam goes from the origin through its points, 30 times over, and ends somewhere else.
+fn lines_of(seams: [List<DrawnPoint>]) -> List<Text> {
   var lines: List<Text> = ["seam first", "0 0 0", "1 0 0"]
-  for number, marks in seams {
+  for number, points in seams {
     lines.extend(["", "# The next one", "seam rib {number}", "0 0 0"])
     for _ in 0..30 {
-      for Mark { point, is_corner } in marks {
-        lines.push("{point.x} {point.y} {point.z} {if is_corner { "corner" } else { "" }}")
+      for DrawnPoint { place, is_corner } in points {
+        lines.push("{place.x} {place.y} {place.z} {if is_corner { "corner" } else { "" }}")
       }
     }
 
@@ -135,21 +135,21 @@ fn lines_of(seams: [List<Mark>]) -> List<Text> {
   lines
 }
 
-type FewMarks = List<Mark> where it.size <= 3
+type FewPoints = List<DrawnPoint> where it.size <= 3
 
-test "a drawing is accepted with any points that are in range" (drawn: [FewMarks; 3]) {
+test "a drawing is accepted with any points that are in range" (drawn: [FewPoints; 3]) {
   seams = parse(lines_of(drawn).join(each("\n", "\r\n")))
   expect seams.size == 4
-  for number, marks in drawn {
+  for number, points in drawn {
     seam = seams[number + 1]
-    expect seam.name == "rib {number}" and seam.points.size == 30 * marks.size + 2
-    expect seam.points[1..=marks.size] == marks.map(mark => mark.point)
-    expect seam.corners.size == 30 * marks.count(mark => mark.is_corner)
+    expect seam.name == "rib {number}" and seam.points.size == 30 * points.size + 2
+    expect seam.points[1..=points.size] == points.map(point => point.place)
+    expect seam.marks.size == 30 * points.count(point => point.is_corner)
   }
 }
 
 test "a mistake is reported at its own line, wherever that is" {
-  var lines = lines_of([[Mark { point: at(1, 2, 3), is_corner: true }], []])
+  var lines = lines_of([[DrawnPoint { place: at(1, 2, 3), is_corner: true }], []])
   (line, problem) =
     each(("1 2 x", Problem.bad_point), ("1 2", :mixed_dimensions), ("2e6 0 0", :too_far))
   index = each(2..=lines.size)

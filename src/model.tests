@@ -29,10 +29,10 @@ table Grid     | spacing: Int | origin: Int {
   squares      | 707          | 123_456
 }
 
-// A point of a seam, in micrometers.
-data Mark { x: Int, y: Int, z: Int, is_corner: Bool }
-type Marks = List<Mark>
-data Drawn { marks: Marks, is_one_way: Bool }
+// A point of a seam, in micrometers, which may be marked as a corner.
+data DrawnPoint { x: Int, y: Int, z: Int, is_corner: Bool }
+type DrawnPoints = List<DrawnPoint>
+data Drawn { points: DrawnPoints, is_one_way: Bool }
 
 const names: [Str; 6] = ["rib", "rib 1", "rib 10", "web", "Wébé 1-B", "1 rib"]
 type Which = Int where 0 <= it < 6
@@ -47,9 +47,15 @@ table Move | key: Str {
 type Step = pick(Which) | remove | move(Move)
 type Steps = List<Step> where it.size <= 12
 
-data Laid { which: Which, path: List<Mark>, is_reversed: Bool, needs_tab: Bool, is_against: Bool }
+data Laid {
+  which: Which,
+  path: List<DrawnPoint>,
+  is_reversed: Bool,
+  needs_tab: Bool,
+  is_against: Bool,
+}
 
-fn micrometers(a: Mark, b: Mark) -> Int {
+fn micrometers(a: DrawnPoint, b: DrawnPoint) -> Int {
   squared = (b.x - a.x).pow(2) + (b.y - a.y).pow(2) + (b.z - a.z).pow(2)
   ((4 * squared).isqrt() + 1) / 2
 }
@@ -67,27 +73,27 @@ fn coordinates(amounts: [Int], between: Str) -> Text {
   amounts.map(amount => coordinate(amount)).join(between)
 }
 
-fn travel_line(from: Mark, to: Mark) -> Text {
+fn travel_line(from: DrawnPoint, to: DrawnPoint) -> Text {
   offset = coordinates([to.x - from.x, to.y - from.y, to.z - from.z], ", ")
   "travel {in_millimeters(micrometers(from, to))} by ({offset})"
 }
 
-fn end_of(path: [Mark]) -> Mark { path[path.size - 1] }
+fn end_of(path: [DrawnPoint]) -> DrawnPoint { path[path.size - 1] }
 
-fn stops_on_corner(path: [Mark], seams: [Drawn]) -> Bool {
+fn stops_on_corner(path: [DrawnPoint], seams: [Drawn]) -> Bool {
   seams.any(
-    seam => seam.marks.any(mark => mark.is_corner and micrometers(mark, end_of(path)) < 1000)
+    seam => seam.points.any(point => point.is_corner and micrometers(point, end_of(path)) < 1000)
   )
 }
 
 // Tries both directions, and keeps the first that's best for the crater, then for running a one-way
 // seam as drawn, and then for the travel.
 fn lay(which: Which, seams: [Drawn], earlier: [Laid]) -> Laid {
-  Drawn { marks, is_one_way } = seams[which]
-  needs_tab = stops_on_corner(marks, seams) and stops_on_corner(marks.reversed(), seams)
+  Drawn { points, is_one_way } = seams[which]
+  needs_tab = stops_on_corner(points, seams) and stops_on_corner(points.reversed(), seams)
   ways = [
-    Laid { which, path: marks, is_reversed: false, needs_tab, is_against: false },
-    Laid { which, path: marks.reversed(), is_reversed: true, needs_tab, is_against: is_one_way },
+    Laid { which, path: points, is_reversed: false, needs_tab, is_against: false },
+    Laid { which, path: points.reversed(), is_reversed: true, needs_tab, is_against: is_one_way },
   ]
   ways.min_by(way => {
     travel = if earlier.last() is some(last) {
@@ -137,14 +143,16 @@ fn expected_report(order: [Laid]) -> Text {
     if laid.needs_tab { text.add(", needs a run-off tab") }
     if laid.is_against { text.add(", against its one-way direction") }
     text.add("\n")
-    for mark in laid.path { text.add("  {coordinates([mark.x, mark.y, mark.z], " ")}\n") }
+    for point in laid.path {
+      text.add("  {coordinates([point.x, point.y, point.z], " ")}\n")
+    }
   }
 
   text + "{total_line(order)}\n"
 }
 
-fn on_grid(spots: [Spot], grid: Grid, is_flat: Bool) -> Marks {
-  spots.map(spot => Mark {
+fn on_grid(spots: [Spot], grid: Grid, is_flat: Bool) -> DrawnPoints {
+  spots.map(spot => DrawnPoint {
     x: grid.origin + spot.x * grid.spacing,
     y: -grid.origin + spot.y * grid.spacing,
     z: if is_flat { 0 } else { grid.origin + spot.z * grid.spacing },
@@ -156,12 +164,12 @@ fn drawing_text(seams: [Drawn], is_flat: Bool) -> Text {
   var text = ""
   for which, seam in seams {
     text.add("seam {names[which]}\n")
-    for index, mark in seam.marks {
+    for index, point in seam.points {
       if index == which { text.add("\n  # 1 1 corner\r\n") }
       if seam.is_one_way and index == which % 3 { text.add("  oneway\n") }
 
-      place: List<Int> = if is_flat { [mark.x, mark.y] } else { [mark.x, mark.y, mark.z] }
-      text.add("{coordinates(place, " ")} {if mark.is_corner { "corner" } else { "" }}\n")
+      place: List<Int> = if is_flat { [point.x, point.y] } else { [point.x, point.y, point.z] }
+      text.add("{coordinates(place, " ")} {if point.is_corner { "corner" } else { "" }}\n")
     }
 
     if seam.is_one_way and which >= 2 { text.add("oneway\t\r\n") }
@@ -170,13 +178,15 @@ fn drawing_text(seams: [Drawn], is_flat: Bool) -> Text {
   text
 }
 
-fn goes_nowhere(marks: [Mark]) -> Bool { marks.all(mark => micrometers(mark, marks[0]) == 0) }
+fn goes_nowhere(points: [DrawnPoint]) -> Bool {
+  points.all(point => micrometers(point, points[0]) == 0)
+}
 
 // Seams that go nowhere are generated often, so they're given a detour and the session goes ahead.
-fn with_detour(marks: Marks) -> Marks {
-  if not goes_nowhere(marks) { return marks }
-  detour = Mark { ..marks[0], x: marks[0].x - 1000, is_corner: false }
-  [marks[0], detour, marks[1]]
+fn with_detour(points: DrawnPoints) -> DrawnPoints {
+  if not goes_nowhere(points) { return points }
+  detour = DrawnPoint { ..points[0], x: points[0].x - 1000, is_corner: false }
+  [points[0], detour, points[1]]
 }
 
 test "a session gives the order that the model does" (
@@ -187,18 +197,18 @@ test "a session gives the order that the model does" (
   steps: Steps,
 ) {
   drawn = List.filled_by(6, i => Drawn {
-    marks: on_grid(spots[i], grid, is_flat),
+    points: on_grid(spots[i], grid, is_flat),
     is_one_way: are_one_way[i],
   })
 
-  if drawn.any(seam => goes_nowhere(seam.marks)) {
+  if drawn.any(seam => goes_nowhere(seam.points)) {
     expect drawing.parse(drawing_text(drawn, is_flat)) fails drawing.Mistake {
       problem: :too_short,
       ..,
     }
   }
 
-  seams = drawn.map(seam => Drawn { ..seam, marks: with_detour(seam.marks) })
+  seams = drawn.map(seam => Drawn { ..seam, points: with_detour(seam.points) })
   parsed = drawing.parse(drawing_text(seams, is_flat))
   var model = Model { seams }, pressed = ""
   for step in steps {
@@ -395,7 +405,7 @@ fn random_seam(edit rng: random.Rng, grid: Grid) -> Drawn {
     spots.push(Spot { x, y, z, is_corner: rng.chance(mark_chance) })
   }
 
-  Drawn { marks: with_detour(on_grid(spots, grid, false)), is_one_way: rng.chance(0.25) }
+  Drawn { points: with_detour(on_grid(spots, grid, false)), is_one_way: rng.chance(0.25) }
 }
 
 // Enter and Esc come often, so that the order gets long and the letters usually match something.

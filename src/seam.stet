@@ -6,8 +6,8 @@ pub type Chain = List<Point> where it.size >= 2
 pub type Seam {
   pub readonly name: Text,
   pub readonly points: Chain,
-  // The places that this seam marks. They count for every seam, so ask `Corners` about an end.
-  pub readonly corners: List<Point>,
+  // Its points that are marked `corner`. Every seam's marks count, so ask `Corners` about an end.
+  pub readonly marks: List<Point>,
   pub readonly length: Millimeters,
   // Whether it has a `oneway` line, which keeps it from being turned round to save travel.
   pub readonly is_one_way: Bool,
@@ -17,11 +17,11 @@ pub type Seam {
 pub fn Seam.new(
   take name: Text,
   take points: Chain,
-  take corners: List<Point>,
+  take marks: List<Point>,
   is_one_way: Bool,
 ) -> Seam {
   length = chain_length(points)
-  Seam { name, points, corners, length, is_one_way }
+  Seam { name, points, marks, length, is_one_way }
 }
 
 pub fn Seam.first(self) -> Point { @points[0] }

@@ -1,16 +1,10 @@
 // What a drawing's lines say, for the claims on the code that reads them. None of this is built.
 import ./geometry { Vector }
-import ./seam { Seam }
 
-pub spec data Sketch {
-  name: List<u8>,
-  points: List<Vector>,
-  corners: List<Vector>,
-  is_one_way: Bool,
-}
+pub spec data Sketch { name: List<u8>, points: List<Vector>, marks: List<Vector>, is_one_way: Bool }
 
-pub spec fn sketch_of(name: [u8], points: [Vector], corners: [Vector], is_one_way: Bool) -> Sketch {
-  Sketch { name, points, corners, is_one_way }
+pub spec fn sketch_of(name: [u8], points: [Vector], marks: [Vector], is_one_way: Bool) -> Sketch {
+  Sketch { name, points, marks, is_one_way }
 }
 
 // Each `seam` line begins a sketch, and each point goes at the end of the latest one. A `oneway`
@@ -38,7 +32,7 @@ pub spec fn with_point(sketch: Sketch, words: [List<u8>]) -> Sketch {
   Sketch {
     ..sketch,
     points: sketch.points + [place],
-    corners: if is_corner { sketch.corners + [place] } else { sketch.corners },
+    marks: if is_corner { sketch.marks + [place] } else { sketch.marks },
   }
 }
 

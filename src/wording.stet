@@ -9,7 +9,7 @@ pub fn direction(weld: Weld) -> Str {
   if weld.is_reversed { "reversed" } else { "as drawn" }
 }
 
-// The printed order only says that a seam is one-way if it's reversed, by `one_way_flag`.
+// The screen says that a seam is one-way whichever way it runs.
 pub fn direction_on_screen(weld: Weld) -> Text {
   if weld.seam.is_one_way { "{direction(weld)}, one-way" } else { direction(weld) }
 }
