@@ -32,7 +32,10 @@ fn offset_from(origin: F64, micrometers: [Fine]) -> Point {
   at(place[0], place[1], place[2])
 }
 
-test "so does one between fractions, even far from the origin" (a: [Fine; 3], b: [Fine; 3]) {
+test "a distance between fractions is the nearest micrometer, even far from the origin" (
+  a: [Fine; 3],
+  b: [Fine; 3],
+) {
   origin = each(0.0, 999_000.0)
   (from, to) = (offset_from(origin, a), offset_from(origin, b))
 

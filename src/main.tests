@@ -117,12 +117,12 @@ test "a misplaced or misspelled `oneway` is reported with its line" {
   expect main() == 1 and Log.lines == ["seam-order: {message}"] and Stdout.out.is_empty()
 }
 
-test "it says so if the drawing is missing" {
+test "a missing drawing is reported" {
   _ = Fs.files.swap_remove("part.seams")
   expect main() == 1 and Log.lines.any(line => line.contains("no such file"))
 }
 
-test "it says so if there's no terminal" {
+test "the lack of a terminal is reported" {
   Terminal.attached = false
   expect main() == 1 and Log.lines.any(line => line.contains("can't use the terminal"))
 }

@@ -114,7 +114,7 @@ test "a one-way warning comes after a failed save, and before the seams left out
   })
 }
 
-test "with a corner at each end, it runs as drawn and only needs a tab" with scenarios {
+test "a one-way seam with a corner at each end runs as drawn, and only needs a tab" with scenarios {
   with_part(() => {
     write_file("part.seams", riser_part.replace("100 5 0\n", "100 5 0 corner\n"))
     app = open("")

@@ -3,7 +3,7 @@ import ./fixtures { bracket, seams_named }
 
 fn Picker.offered(self) -> List<Text> { @matches.map(position => @seams[position].name) }
 
-test "the best match is appended, and isn't offered again until it's removed" {
+test "the best match is inserted, and isn't offered again until it's removed" {
   var picker = Picker(bracket())
   picker.search("web")
   expect picker.offered() == ["web-back", "web-front"]
@@ -18,14 +18,14 @@ test "the best match is appended, and isn't offered again until it's removed" {
   expect picker.order.names().is_empty() and picker.offered() == ["web-back", "web-front"]
 }
 
-test "nothing is appended if nothing matches" {
+test "nothing is inserted if nothing matches" {
   var picker = Picker(bracket())
   picker.search("zz")
   picker.insert_selected()
   expect picker.order.names().is_empty() and picker.typed == "zz" and picker.preview() is none
 }
 
-test "the preview is the weld that's appended" {
+test "the preview is the weld that's inserted" {
   var picker = Picker(bracket())
   while picker.preview() is some(weld) {
     picker.insert_selected()
@@ -35,7 +35,7 @@ test "the preview is the weld that's appended" {
   expect picker.seams_left() == 0
 }
 
-test "the selected match is appended, and the selection goes back to the top" {
+test "the selected match is inserted, and the selection goes back to the top" {
   var picker = Picker(bracket())
   picker.search("gusset")
   picker.select(1)
@@ -43,7 +43,7 @@ test "the selected match is appended, and the selection goes back to the top" {
   expect picker.order.names() == ["gusset-right"] and picker.selected == 0
 }
 
-test "a full name and Enter append that seam or nothing, among similar names" (seed: u64) {
+test "a full name and Enter insert that seam or nothing, among similar names" (seed: u64) {
   var rng = random.new(seed), names = List<Text>()
   words = ["e", "é", "ß", "e1", "1", "e\u{200b}"]
   for _ in 0..12 {

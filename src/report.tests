@@ -72,14 +72,16 @@ fn check_printing(point: Point) {
 
 test "any point is printed as the nearest plain decimals" (point: Point) { check_printing(point) }
 
-test "so is one of each size, from a kilometer down" (digits: [i32; 3]) {
+test "points of each size, from a kilometer down, print as the nearest decimals" (
+  digits: [i32; 3],
+) {
   for power in 0..24 {
     place = digits.map(n => F64(n) / 2_147_483_648.0 * 1e6 / 10.0.powi(power))
     check_printing(at(place[0], place[1], place[2]))
   }
 }
 
-test "so is one that's nearly whole, or at a limit" {
+test "a point that's nearly whole, or at a limit, prints as the nearest decimals" {
   size = each(0.0, 1e-300, 4.9e-7, 5e-7, 5.1e-7, 0.9999996, 100.0000004, 999_999.9999996, 1e6)
   check_printing(at(size, -size))
 }

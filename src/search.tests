@@ -15,7 +15,7 @@ test "with nothing typed, the names are in the drawing's order" {
   expect ranked(["web-front", "lug", "boss"], each("", " ")) == ["web-front", "lug", "boss"]
 }
 
-test "case doesn't matter" {
+test "a name matches in any case" {
   expect ranked(["lug", "Web"], each("web", "WEB", "wEb")) == ["Web"]
 }
 
@@ -83,7 +83,10 @@ test "any name comes first when it's typed in full, however it's written" (seed:
   }
 }
 
-test "so does any name that a drawing can have" (written: Text, other: Text) {
+test "any name that a drawing can have comes first when it's typed in full" (
+  written: Text,
+  other: Text,
+) {
   name = written.words().list().join(" ")
   if name_key(name).is_empty() or name.chars.any(char => char.is_unsafe_to_print()) { return }
   if name_key(other) == name_key(name) { return }
@@ -262,7 +265,7 @@ fn lit_words(name: Str, typed: Str) -> List<Text> {
   shown.words().map(word => Text(word))
 }
 
-test "in such a name, just the starts of those words are lit" (seed: u64) {
+test "in a name that the typed words begin, just the starts of those words are lit" (seed: u64) {
   var rng = random.new(seed)
   typed = random_words(edit rng, 2)
   for name in worded_names(edit rng).filter(name => matches(name, typed) and begins(name, typed)) {

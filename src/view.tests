@@ -43,13 +43,13 @@ test "the letters that matched are lit" {
   expect lit_runs.map(run => run.text) == ["g", "l"]
 }
 
-test "Enter appends the best match, or the one that the arrows chose" {
+test "Enter inserts the best match, or the one that the arrows chose" {
   expect order_after("lug\rgr\r") == ["lug", "gusset-right"]
   expect order_after("gus{down}\r") == ["gusset-right"]
   expect order_after("{down}{down}web\r") == ["web-back"]
 }
 
-test "Enter can't append a seam twice, or one that doesn't match" {
+test "Enter can't insert a seam twice, or one that doesn't match" {
   expect order_after("boss\rboss\r") == ["boss"]
   expect order_after("zz\r").is_empty()
   expect order_after("\r".repeat(9)).size == 6
@@ -103,7 +103,7 @@ test "the starts of a name's words are lit, and other matches are still on offer
   expect frame.text().lines()[4].contains("rib 1 left")
 }
 
-test "a name that's typed again appends nothing, and can be typed on" {
+test "a name that's typed again inserts nothing, and can be typed on" {
   var screen = screen_with_ribs()
   shown = screen.press("base\rrib 1\rRIB  1").text()
   expect screen.press("\r").text() == shown and screen.ordered() == ["base", "rib 1"]
@@ -146,7 +146,7 @@ test "a name can be typed again once it's removed, and part of one matches as us
   expect screen.ordered() == ["rib 1", "rib 10"]
 }
 
-test "Backspace removes the last seam, unless there's a letter to delete" {
+test "Backspace removes the seam before the insertion point, unless there's a letter to delete" {
   key = each(backspace, ctrl_h)
   expect order_after("lug\rboss\r{key}") == ["lug"]
   expect order_after("lug\rbx{key}oss\r") == ["lug", "boss"]
