@@ -28,7 +28,8 @@ pub fn Index.new(names: [Text]) -> Index {
 pub fn Index.find(self, typed: Str) -> Size? {
   claim result == @keys.find(name_key(typed))
 
-  @keys.find(name_key(typed))
+  wanted = name_key(typed)
+  @keys.find_where(key => key == wanted)
 }
 
 // Returns the positions of the names that match, in the groups that README.md lists.
