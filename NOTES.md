@@ -30,8 +30,7 @@
 - A coordinate is between -1,000,000 and 1,000,000 mm, so that no distance overflows.
 - The spaces around `oneway` are those that can go around a point's numbers, such as tabs. A
   no-break space there is a mistake, and so is a comment after it.
-- Each leg of a seam, and each gap, is a straight line that's rounded to 0.001 mm before it's added
-  up. So the figures on the screen add up exactly.
+- Each gap is rounded to 0.001 mm before it's added up, so the figures on the screen add up exactly.
 
 **Names and matching**
 - Names can't have control characters. Any run of spaces in one counts as one space, even of
@@ -58,6 +57,3 @@
   being saved. A save that failed after it had replaced the file counts as such a change.
 - The second Ctrl-S replaces the file even if it has changed again since the first.
 - The warnings about reversed one-way seams come before the order is printed, even if that fails.
-- An order that leaves seams out is still printed, with a warning on standard error, and exit code 0.
-- The exit code is 1 if the drawing, the order file, the terminal or the output can't be used, 2
-  for a wrong command line, and 130 after Ctrl-C.
