@@ -31,7 +31,7 @@ pub fn OrderFile.open(take path: Path, seams: [Seam]) -> (OrderFile, List<Size>)
   }
 
   text: Text? = io.read_text(path) catch io.Error { reason: :missing, .. } { none }
-  positions = name_list.parse(text else "", seams)
+  positions: List<Size> = if text is some(names) { name_list.parse(names, seams) } else { [] }
   last_names = Frozen.of(positions.map(at => seams[at].name))
   last_bytes = Frozen.of(Snapshot { bytes: text.map(found => copy found.bytes) })
   (OrderFile { path, last_names, last_bytes }, positions)
