@@ -116,7 +116,11 @@ proof fn ascii_is_a_char(name: Str, byte: u8) {
 
   if name.bytes.find(byte) is some(at) {
     utf8_chars_join(name.bytes[..at], name.bytes[at..])
+
+    // The byte is the first character of the rest of the name.
     prove utf8_chars(name.bytes[at..])[0] == byte
+
+    // So it's the character that follows all of those before it.
     prove utf8_chars(name)[utf8_chars(name.bytes[..at]).size] == byte
   }
 }
